@@ -1,0 +1,16 @@
+# Notes
+
+## Open questions
+- **What "worsens the slowest tenth" means.** It could be that tenth's average, its threshold or each visit in it. The program takes the strictest reading: no visit that is in the slowest tenth, before a change or after it, may lose even a tick. So it turns down a change that helps most of the slow visits at the expense of a few.
+- **When an early fetch is requested.** The spec doesn't say. Here it's when the document's first byte arrives, as with a `Link: rel=preload` header, since a browser can't learn of it sooner.
+- **Where the connections come from.** The spec gives none. The built-in mix is made up, and `--connections` replaces it with measured ones.
+
+## Rules that always hold
+1. No file is requested before it's discovered or declared an early fetch.
+2. Each file delivers exactly its size in bytes.
+3. A visitor's downloads never get more than that visitor's bandwidth, and their scripts run one at a time.
+4. Times match the plain version tick for tick.
+5. A change that worsens the slowest tenth of visits is never recommended.
+6. A chain of waits accounts for every tick of its visit, once.
+
+## Other rules
