@@ -1,0 +1,70 @@
+const header = "file,kind,bytes,cost_ms,revealed_by,needed,priority,early\n"
+const top = header + "index,document,100,1,,yes,,\n"
+
+fn complaint(text: Str) -> Text {
+  _ = parse(text) catch e { return "{e}" }
+  "accepted"
+}
+
+test "reads each column" {
+  (page, plan) = parse(top + "app.js, script, 2000, 30, index, no, high, yes\n")
+  expect page.files[1] == File {
+    name: "app.js",
+    kind: :script,
+    bytes: 2000,
+    cost: 30,
+    revealed_by: 0,
+    is_needed: false,
+  }
+
+  expect plan == [Fetch {}, Fetch { priority: :high, is_early: true }]
+}
+
+test "the columns for the plan are optional" {
+  (_, plan) = parse("file,kind,bytes,cost_ms,revealed_by,needed\nindex,document,1,1,,yes")
+  expect plan == [Fetch { priority: :normal, is_early: false }]
+}
+
+test "whatever leads to a needed file is needed" {
+  (page, _) = parse(
+    top
+      + "a,script,1,1,index,no,,\nb,data,1,1,a,no,,\nc,font,1,1,b,yes,,\n"
+      + "d,image,1,1,c,no,,\n"
+  )
+  expect page.files.map(file => file.is_needed) == [true, true, true, true, false]
+}
+
+test "refuses a file that could never be discovered" {
+  expect complaint(top + "a,script,1,1,,no,,") == "line 3: nothing reveals a"
+  expect complaint(top + "a,script,1,1,a,no,,")
+    == "line 3: a reveals a, and has to be listed above it"
+  expect complaint(top + "a,script,1,1,b,no,,\nb,script,1,1,a,no,,")
+    == "line 3: b reveals a, and has to be listed above it"
+}
+
+test "refuses a wrong first file" {
+  expect complaint(header) == "there are no rows"
+  expect complaint(header + "a,script,1,1,,yes,,")
+    == "line 2: the first file has to be the document"
+  expect complaint(header + "a,document,1,1,a,yes,,") == "line 2: nothing can reveal the document"
+  expect complaint(header + "a,document,1,1,,no,,") == "line 2: the document is always needed"
+  expect complaint(header + "a,document,1,1,,yes,,yes")
+    == "line 2: the document can't be an early fetch"
+}
+
+test "refuses wrong names" {
+  expect complaint(top + ",script,1,1,index,no,,") == "line 3: the file has no name"
+  expect complaint(top + "a\u{1b},script,1,1,index,no,,")
+    == "line 3: the name has a control character"
+  expect complaint(top + "index,script,1,1,index,no,,") == "line 3: index is listed twice"
+  expect complaint(top.replace("priority", "prio")) == "line 1: unknown column \"prio\""
+}
+
+test "refuses wrong values" {
+  expect complaint(top + "a,image,999999900,1,index,no,,") == "accepted"
+  expect complaint(top + "a,image,999999901,1,index,no,,")
+    == "line 3: the page is over 1,000,000,000 bytes"
+  expect complaint(top + "a,image,-1,1,index,no,,") == "line 3: bytes: must be 0 to 1000000000"
+  expect complaint(top + "a,video,1,1,index,no,,").starts_with("line 3: kind: must be one of")
+  expect complaint(top + "a,image").starts_with("line 3: ")
+}
