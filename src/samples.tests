@@ -1,0 +1,53 @@
+// Pages and visitors for the other tests.
+import random
+import ./audience { Slowdown, Visitor }
+import ./page { Fetch, File, Kind, Page, Plan, Priority }
+import ./page_csv
+
+// Reads rows that have every column.
+pub fn page_of(rows: [Str]) -> (Page, Plan) {
+  page_csv.parse("file,kind,bytes,cost_ms,revealed_by,needed,priority,early\n" + rows.join("\n"))
+}
+
+// Gets 100 bytes in each tick.
+pub const steady = Visitor { kbps: 800, round_trip: 10, slowdown: 1 }
+
+// Favors 0 and round numbers, so that events often fall on the same tick.
+fn any_amount(edit rng: random.Rng, most: Int) -> Int {
+  if rng.chance(0.5) { rng.below(3) * most / 2 } else { rng.between(0, most) }
+}
+
+pub fn any_page(edit rng: random.Rng, size: Size) -> (Page, Plan) {
+  var files = List<File>(), plan = List<Fetch>()
+  for id in 0..size {
+    parent = if id == 0 { none } else { Size.of(rng.below(id)) }
+    files.push(File {
+      name: "f{id}",
+      kind: if id == 0 { :document } else { Kind.all[rng.below(Kind.all.size)] },
+      bytes: any_amount(edit rng, 200),
+      cost: any_amount(edit rng, 8),
+      revealed_by: parent,
+      is_needed: if parent is some(above) {
+        files[above].is_needed and rng.chance(0.7)
+      } else {
+        true
+      },
+    })
+
+    plan.push(Fetch {
+      priority: Priority.all[rng.below(Priority.all.size)],
+      is_early: id > 0 and rng.chance(0.25),
+    })
+  }
+
+  (Page { files }, plan)
+}
+
+// Their links range from several ticks for one round to a whole page in one tick.
+pub fn any_visitors(edit rng: random.Rng, count: Size) -> List<Visitor> {
+  List.filled_by(count, _ => Visitor {
+    kbps: 20 + any_amount(edit rng, [40, 600, 20_000][rng.below(3)]),
+    round_trip: any_amount(edit rng, 12),
+    slowdown: Slowdown.units(50 + any_amount(edit rng, 300)),
+  })
+}

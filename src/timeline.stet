@@ -1,0 +1,29 @@
+// What happened to each file in one visit.
+import ./page { FileId, Page }
+import ./units { Tick }
+
+pub data Timing {
+  discovered: Tick,
+  requested: Tick,
+  first_byte: Tick,
+  arrived: Tick,
+  started: Tick,  // When its processing began.
+  done: Tick,
+}
+
+// Each file's timing, by FileId.
+pub type Timeline = List<Timing>
+
+// Returns the needed file that's done last, or the first listed of several.
+pub fn last_needed(page: Page, timeline: Timeline) -> FileId {
+  var last: FileId = 0
+  for id, file in page.files {
+    if file.is_needed and timeline[id].done > timeline[last].done { last = id }
+  }
+
+  last
+}
+
+pub fn usable_at(page: Page, timeline: Timeline) -> Tick {
+  timeline[last_needed(page, timeline)].done
+}
