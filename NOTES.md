@@ -14,3 +14,9 @@
 6. A chain of waits accounts for every tick of its visit, once.
 
 ## Other rules
+- Files that are ready for the main thread get it in the order they're listed, and none is interrupted. A file that costs 0 ms still waits its turn.
+- Processing time is rounded up to a whole tick.
+- Bandwidth is dealt in rounds, each of which offers every active download as many bytes as its weight. Bits short of a round carry over to the next tick, unless the link goes idle.
+- A download takes at least one tick, even if it's empty. What it doesn't use of its last tick's share goes to nobody.
+- Each kind of connection gets its share of the visitors to within one. The seed only decides their values within its ranges.
+- An unknown column in either CSV file is refused.
