@@ -1,0 +1,72 @@
+// The slowest tenth of visits, and the rule that protects it. A list of times has one for each
+// visitor, always in the same order.
+import ./units { Tick }
+
+// A time is in the slowest tenth if fewer than a tenth of the visits took longer. So visits that
+// tie are all in it or all out of it.
+pub spec fn is_slow(times: [Tick], time: Tick) -> Bool { 10 * longer(times, time) < times.size }
+
+pub spec fn longer(times: [Tick], time: Tick) -> Int { times.count(other => other > time) }
+
+// Says whether a change leaves every visit in the slowest tenth at least as fast as it was.
+pub fn is_spared(before: [Tick], after: [Tick]) -> Bool {
+  require before.size == after.size
+  claim result == every visit in 0..after.size {
+    if is_slow(after, after[visit]) { after[visit] <= before[visit] }
+  }
+
+  // Nor does it hurt anyone who was in the slowest tenth before the change.
+  claim if result {
+    every visit in 0..before.size {
+      if is_slow(before, before[visit]) { after[visit] <= before[visit] }
+    }
+  }
+
+  worst = slowest_delayed(before, after) else return true
+
+  // Each visit that ends after `worst` wasn't delayed, so it was already slower than all that were.
+  prove every visit in 0..after.size {
+    if after[visit] > before[visit] { longer(after, after[worst]) <= longer(before, before[visit]) }
+  } by {
+    no_fewer_are_longer(after, after[worst], before, before[visit])
+  }
+
+  10 * after.count(other => other > after[worst]) >= after.size
+}
+
+proof fn no_fewer_are_longer(xs: [Tick], x: Tick, ys: [Tick], y: Tick) {
+  require xs.size == ys.size
+  claim if every i in 0..xs.size { xs[i] <= x or ys[i] > y } { longer(xs, x) <= longer(ys, y) }
+
+  if xs.size > 0 {
+    no_fewer_are_longer(xs[..xs.size - 1], x, ys[..ys.size - 1], y)
+  }
+}
+
+// Of the visits that a change delays, returns the one that ends last.
+fn slowest_delayed(before: [Tick], after: [Tick]) -> Size? {
+  require before.size == after.size
+  claim if result is some(worst) { worst < after.size and after[worst] > before[worst] }
+  claim every visit in 0..after.size {
+    if after[visit] > before[visit] { result is some(worst) and after[visit] <= after[worst] }
+  }
+
+  var slowest: Size? = none
+  for visit, time in after {
+    if time <= before[visit] { continue }
+    if slowest is some(worst) and after[worst] >= time { continue }
+    slowest = visit
+  }
+
+  slowest
+}
+
+// Returns a tenth of the visits, rounded up, slowest first. Ties go to the earlier visitor.
+pub fn tenth(times: [Tick]) -> List<Size> {
+  var visits = List.filled_by(times.size, visit => Size(visit))
+  visits.sort_by_int(visit => -times[visit])
+  visits.truncate(times.size.ceil_div(10))
+  visits
+}
+
+pub fn total_time(times: [Tick]) -> Int { tenth(times).sum(visit => times[visit]) }

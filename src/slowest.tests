@@ -1,0 +1,37 @@
+// Twenty visits, of which the last two are the slowest tenth.
+fn visits(first: Tick, slow: Tick, slowest: Tick) -> List<Tick> {
+  [first] + List.filled(17, 10) + [slow, slowest]
+}
+
+test "a fast visit may lose time, as long as it stays out of the slowest tenth" {
+  before = visits(5, 80, 90)
+  expect is_spared(before, before)
+  expect is_spared(before, visits(69, 70, 90))
+  expect not is_spared(before, visits(70, 70, 90))
+}
+
+test "a slow visit may not lose a tick, whatever the others gain" {
+  expect not is_spared(visits(5, 80, 900), visits(1, 81, 82))
+  expect not is_spared(visits(5, 80, 90), visits(1, 11, 91))
+}
+
+test "with few visits, the slowest is still protected" {
+  expect is_spared([], [])
+  expect not is_spared([5], [6])
+  expect not is_spared([5, 5, 5], [1, 1, 6])
+}
+
+test "no rank in a spared tenth gets slower" (pairs: List<(u8, u8)>) {
+  before = pairs.map(pair => Int(pair.0 % 16))
+  after = pairs.map(pair => Int(pair.0 % 16) + Int(pair.1 % 5) - 3)
+  if is_spared(before, after) {
+    for rank, visit in tenth(after) { expect after[visit] <= before[tenth(before)[rank]] }
+  }
+}
+
+test "the tenth is rounded up" {
+  expect tenth([3, 9, 9]) == [1]
+  expect tenth(visits(5, 80, 90)) == [19, 18]
+  expect tenth(visits(5, 80, 90) + [85]) == [19, 20, 18]
+  expect total_time(visits(5, 80, 90)) == 170
+}
