@@ -1,0 +1,54 @@
+// The changes to a plan that the search tries.
+import ./page { Fetch, FileId, Page, Plan, Priority }
+
+// A field that is none leaves that part of a fetch as it is.
+pub data Hint { is_early: Bool? = none, priority: Priority? = none }
+
+pub data Change { files: List<FileId>, hint: Hint }
+
+fn Hint.applied_to(self, fetch: Fetch) -> Fetch {
+  Fetch { priority: @priority else fetch.priority, is_early: @is_early else fetch.is_early }
+}
+
+pub fn Change.applied_to(self, take plan: Plan) -> Plan {
+  for id in @files { plan[id] = @hint.applied_to(plan[id]) }
+  plan
+}
+
+// Returns every way to fetch one file differently. The document has no hint to change.
+pub fn of_one_file(plan: Plan) -> List<Change> {
+  var changes = List<Change>()
+  for id in 1..plan.size { changes.append(of_files(plan, [id])) }
+  changes
+}
+
+// When the page waits for several files at once, speeding up just one gains nothing. So these
+// change together the files that one file reveals, or those of the whole page, with the needed ones
+// apart from the rest.
+pub fn of_groups(page: Page, plan: Plan) -> List<Change> {
+  var groups = Map<(FileId?, Bool), List<FileId>>()
+  for id in 1..plan.size {
+    file = page.files[id]
+    groups.get_or_insert((file.revealed_by, file.is_needed), []).push(id)
+    groups.get_or_insert((none, file.is_needed), []).push(id)
+  }
+
+  distinct_groups = Set.of(groups.values().filter(files => files.size > 1))
+  distinct_groups.keys().flat_map(files => of_files(plan, files))
+}
+
+// Changes that set one thing come before those that set two.
+fn of_files(plan: Plan, files: [FileId]) -> List<Change> {
+  timings = [true, false].filter(is_early => files.any(id => plan[id].is_early != is_early))
+  priorities = Priority.all.filter(priority => files.any(id => plan[id].priority != priority))
+  var hints = timings.map(is_early => Hint { is_early })
+  for priority in priorities { hints.push(Hint { priority }) }
+  for is_early in timings {
+    for priority in priorities { hints.push(Hint { is_early, priority }) }
+  }
+
+  hints.map(hint => Change {
+    files: files.filter(id => hint.applied_to(plan[id]) != plan[id]),
+    hint,
+  })
+}
