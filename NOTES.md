@@ -1,7 +1,7 @@
 # Notes
 
 ## Open questions
-- **What "worsens the slowest tenth" means.** It could be that tenth's average, its threshold or each visit in it. The program takes the strictest reading: no visit that is in the slowest tenth, before a change or after it, may lose even a tick. So it turns down a change that helps most of the slow visits at the expense of a few.
+- **What "worsens the slowest tenth" means.** It could be that tenth's average, its percentiles or each visit in it. A change is recommended only if it passes all three. Against the step before it, the average has to fall, and no percentile from the 90th up may rise. Against today, nobody who is in the slowest tenth, before or after, may lose a tick. One slow visitor may still give back part of an earlier step's gain. Forbidding that too left a 150-file page at 12.5 s, where it now reaches 9.2 s.
 - **When an early fetch is requested.** The spec doesn't say. Here it's when the document's first byte arrives, as with a `Link: rel=preload` header, since a browser can't learn of it sooner.
 - **Where the connections come from.** The spec gives none. The built-in mix is made up, and `--connections` replaces it with measured ones.
 
@@ -20,3 +20,6 @@
 - A download takes at least one tick, even if it's empty. What it doesn't use of its last tick's share goes to nobody.
 - Each kind of connection gets its share of the visitors to within one. The seed only decides their values within its ranges.
 - An unknown column in either CSV file is refused.
+- Of the changes to one file, each step takes the one that lowers the slowest tenth's average most. A change to several files is taken instead if it gains four times as much, or if no single file gains enough. The document's own fetch is never changed.
+- Visits outside the slowest tenth may get slower.
+- A tenth is rounded up. Visits that tie with one in the slowest tenth are protected too.

@@ -338,20 +338,24 @@ simd fn run(work: Workload, visitors: [Visitor]) -> Stages {
 // Returns when the page becomes usable for each visitor. Each has to pass `can_load`.
 pub fn usable_times(page: Page, plan: Plan, visitors: [Visitor]) -> List<Tick> {
   work = Workload(page, plan, :usable)
-  var times = List<Tick>()
-  for batch in visitors.chunks(width) {
-    stages = run(work, batch)
-    var usable: Row = [0; width]
-    for id, job in work.jobs {
-      if not job.is_awaited { continue }
-      done = stages.revealed[id]
-      for k in 0..width { usable[k] = max(usable[k], done[k]) }
-    }
-
-    for k in 0..batch.size { times.push(usable[k]) }
-  }
+  var times = List.filled(visitors.size, 0)
+  times.parallel_chunks(width, (first, edit batch) => {
+    usable = run(work, visitors[first..first + batch.size]).last_done(work)
+    for k, edit time in batch { time = usable[k] }
+  })
 
   times
+}
+
+simd fn Stages.last_done(self, work: Workload) -> Row {
+  var last: Row = [0; width]
+  for id, job in work.jobs {
+    if not job.is_awaited { continue }
+    done = @revealed[id]
+    for k in 0..width { last[k] = max(last[k], done[k]) }
+  }
+
+  last
 }
 
 // Returns each visitor's whole timeline. Each has to pass `can_load`.

@@ -61,6 +61,26 @@ fn slowest_delayed(before: [Tick], after: [Tick]) -> Size? {
   slowest
 }
 
+// The slowest visit is no slower than the slowest was, nor the second than the second, and so on
+// through the slowest tenth. In other words, no percentile from the 90th up rises.
+pub spec fn no_rank_rises(before: [Tick], after: [Tick]) -> Bool {
+  before.size == after.size and every rank in 0..after.size {
+    if 10 * (rank + 1) >= 9 * after.size { after.sorted()[rank] <= before.sorted()[rank] }
+  }
+}
+
+pub fn keeps_ranks(before: [Tick], after: [Tick]) -> Bool {
+  require before.size == after.size
+  claim result == no_rank_rises(before, after)
+
+  (was, now) = (before.sorted(), after.sorted())
+  for rank in 0..now.size {
+    if 10 * (rank + 1) >= 9 * now.size and now[rank] > was[rank] { return false }
+  }
+
+  true
+}
+
 // Returns a tenth of the visits, rounded up, slowest first. Ties go to the earlier visitor.
 pub fn tenth(times: [Tick]) -> List<Size> {
   var visits = List.filled_by(times.size, visit => Size(visit))

@@ -35,3 +35,11 @@ test "the tenth is rounded up" {
   expect tenth(visits(5, 80, 90) + [85]) == [19, 20, 18]
   expect total_time(visits(5, 80, 90)) == 170
 }
+
+test "ranks are kept if slow visits trade places, but not if a percentile from the 90th up rises" {
+  before = visits(5, 80, 90)
+  expect keeps_ranks(before, visits(10, 90, 80))
+  expect not keeps_ranks(before, visits(5, 20, 91))
+  expect not keeps_ranks(before, visits(5, 81, 81))
+  expect not keeps_ranks(before, visits(11, 20, 20))
+}
