@@ -23,3 +23,4 @@
 - Of the changes to one file, each step takes the one that lowers the slowest tenth's average most. A change to several files is taken instead if it gains four times as much, or if no single file gains enough. The document's own fetch is never changed.
 - Visits outside the slowest tenth may get slower.
 - A tenth is rounded up. Visits that tie with one in the slowest tenth are protected too.
+- A percentile is the least time that at least that share of visits are within. Averages are rounded down.

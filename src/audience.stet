@@ -27,7 +27,11 @@ pub data Connection {
 
 Connection is csv.Csv
 
-pub const default_connections: Str = embed "connections.csv"
+const default_mix: Str = embed "connections.csv"
+
+pub fn default_connections() -> List<Connection> {
+  parse_connections(default_mix) catch _ { panic("the built-in mix is valid") }
+}
 
 pub fn parse_connections(text: Str) -> List<Connection> {
   sheet.rows<Connection>(text).map(((line, connection)) => {

@@ -16,7 +16,7 @@ test "visitors cover their ranges, ends included" {
 }
 
 test "the seed decides the visitors" {
-  connections = parse_connections(default_connections)
+  connections = default_connections()
   expect draw(connections, 50, 7) == draw(connections, 50, 7)
   expect draw(connections, 50, 7) != draw(connections, 50, 8)
 }

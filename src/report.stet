@@ -1,0 +1,141 @@
+// The text that the command prints.
+import unicode
+import ./change { Change }
+import ./page { FileId, Page }
+import ./search { Advice, Study, Trial }
+import ./slowest
+import ./units { Tick }
+
+pub fn of(study: Study, advice: Advice) -> Text {
+  [heading(study), spread(advice), histogram(advice), changes(study, advice)].join("\n")
+}
+
+fn heading(study: Study) -> Text {
+  files = counted(study.page.files.size, "file")
+  bytes = counted(study.page.total_bytes(), "byte")
+  "{files}, {bytes}, {counted(study.visitors.size, "visitor")}. Times are in ms.\n"
+}
+
+fn counted(count: Int, noun: Str) -> Text {
+  "{count.with_commas()} {noun}{if count == 1 { "" } else { "s" }}"
+}
+
+fn indented_table(rows: [List<Text>], alignments: [unicode.Align]) -> Text {
+  unicode.format_table(rows, alignments).lines().map(line => "  {line.trim_end()}\n").join("")
+}
+
+fn labeled_trials(advice: Advice) -> List<(Text, Trial)> {
+  var trials: List<(Text, Trial)> = [("today", advice.today)]
+  if not advice.steps.is_empty() { trials.push(("changed", advice.outcome())) }
+  trials
+}
+
+// The least time that at least this share of the visits are within.
+fn percentile(times: [Tick], percent: Int) -> Tick {
+  times.sorted()[max((times.size * percent).ceil_div(100), 1) - 1]
+}
+
+fn slow_average(times: [Tick]) -> Tick { slowest.total_time(times) / slowest.tenth(times).size }
+
+table Column | title: Str | percent: Int {
+  fastest    | "fastest"  | 0
+  p25        | "p25"      | 25
+  median     | "median"   | 50
+  p75        | "p75"      | 75
+  p90        | "p90"      | 90
+  p99        | "p99"      | 99
+  slowest    | "slowest"  | 100
+}
+
+fn spread(advice: Advice) -> Text {
+  var rows: List<List<Text>> = [[""] + Column.all.map(column => "{column.title}")]
+  for (label, trial) in labeled_trials(advice) {
+    rows.push(
+      [label] + Column.all.map(column => percentile(trial.times, column.percent).with_commas())
+    )
+  }
+
+  "Time until the page is usable\n"
+    + indented_table(rows, [unicode.Align.left] + List.filled(Column.all.size, unicode.Align.right))
+}
+
+// Returns each bucket's first and last tick. Buckets begin at 0, 1, 2, 5, 10, 20, 50 and so on.
+fn buckets_between(shortest: Tick, longest: Tick) -> List<(Tick, Tick)> {
+  var buckets = List<(Tick, Tick)>(), from = 0, step = 0
+  while from <= longest {
+    next = [1, 2, 5][step % 3] * 10.pow(step / 3)
+    if next > shortest { buckets.push((from, next - 1)) }
+    (from, step) = (next, step + 1)
+  }
+
+  buckets
+}
+
+const longest_bar = 24
+
+fn histogram(advice: Advice) -> Text {
+  all_times = advice.today.times + advice.outcome().times
+  buckets = buckets_between(percentile(all_times, 0), percentile(all_times, 100))
+  var header: List<Text> = ["from", "to"], counts = List<List<Int>>()
+  for (label, trial) in labeled_trials(advice) {
+    header.append([label, ""])
+    counts.push(buckets.map(((from, to)) => trial.times.count(time => from <= time <= to)))
+  }
+
+  fullest = counts.flat_map(column => column).max() else panic("there's at least one visit")
+  var rows: List<List<Text>> = [header]
+  for index, (from, to) in buckets {
+    var row: List<Text> = [from.with_commas(), to.with_commas()]
+    for column in counts {
+      bar = "#".repeat((longest_bar * column[index]).ceil_div(fullest))
+      row.append([column[index].with_commas(), bar])
+    }
+
+    rows.push(row)
+  }
+
+  "Visits by that time\n" + indented_table(rows, [:right, :right, :right, :left, :right])
+}
+
+fn changes(study: Study, advice: Advice) -> Text {
+  if advice.steps.is_empty() {
+    return "No change is recommended. None that was tried takes {study.min_gain.with_commas()} ms off the\n"
+      + "slowest tenth's average without hurting some of it.\n"
+  }
+
+  var rows: List<List<Text>> = [["step", "slowest tenth", "gain", "median", "change"]]
+  var before = slow_average(advice.today.times)
+  rows.push([
+    "",
+    before.with_commas(),
+    "",
+    percentile(advice.today.times, 50).with_commas(),
+    "as it is today",
+  ])
+  for index, step in advice.steps {
+    after = slow_average(step.trial.times)
+    rows.push([
+      "{index + 1}",
+      after.with_commas(),
+      (before - after).with_commas(),
+      percentile(step.trial.times, 50).with_commas(),
+      describe_change(study.page, step.change),
+    ])
+    before = after
+  }
+
+  "Recommended changes, to make in this order, with the slowest tenth's average after each\n"
+    + indented_table(rows, [:right, :right, :right, :right])
+}
+
+fn describe_change(page: Page, change: Change) -> Text {
+  var parts = List<Text>()
+  if change.hint.is_early is some(is_early) {
+    parts.push(if is_early { "fetch early" } else { "stop fetching early" })
+  }
+
+  if change.hint.priority is some(priority) { parts.push("{priority} priority") }
+  "{names(page, change.files)}: {parts.join(", ")}"
+}
+
+fn names(page: Page, files: [FileId]) -> Text { files.map(id => page.files[id].name).join(", ") }
