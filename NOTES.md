@@ -24,3 +24,4 @@
 - Visits outside the slowest tenth may get slower.
 - A tenth is rounded up. Visits that tie with one in the slowest tenth are protected too.
 - A percentile is the least time that at least that share of visits are within. Averages are rounded down.
+- Slow visits have the same chain if it goes through the same files. The two commonest chains are shown, each by its middle visit.

@@ -47,6 +47,36 @@ test "the whole report" with scenarios {
                       398            47  as it is today
          1            278   120      32  app.js: fetch early
 
+    What the slowest tenth waits for today, on average
+      round trips         200
+      downloads           150
+      a busy main thread    0
+      processing           48
+
+      The chain behind 1 of the 1 slowest visit, as in this one
+      (80 kbit/s, 100 ms round trip, 4x slowdown, usable at 398)
+      from  for  file    wait
+         0  100  index   round trip
+       100  100  index   download 1,000 bytes
+       200   20  index   parse
+       220  100  app.js  round trip
+       320   50  app.js  download 500 bytes
+       370   28  app.js  run
+
+    What the slowest tenth waits for after the changes, on average
+      round trips         200
+      downloads            50
+      a busy main thread    0
+      processing           28
+
+      The chain behind 1 of the 1 slowest visit, as in this one
+      (80 kbit/s, 100 ms round trip, 4x slowdown, usable at 278)
+      from  for  file    wait
+         0  100  index   round trip
+       100  100  app.js  round trip
+       200   50  app.js  download 500 bytes
+       250   28  app.js  run
+
     """
   with_tool(() => {
     expect run_command("page --connections mix --visitors 10") == CommandResult { stdout: expected }

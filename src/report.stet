@@ -1,13 +1,30 @@
 // The text that the command prints.
+part chain_report
+
 import unicode
+import ./audience { Visitor }
 import ./change { Change }
+import ./lanes
 import ./page { FileId, Page }
 import ./search { Advice, Study, Trial }
 import ./slowest
+import ./timeline { Timeline, usable_at }
 import ./units { Tick }
+import ./waits { Cause, Wait }
 
 pub fn of(study: Study, advice: Advice) -> Text {
-  [heading(study), spread(advice), histogram(advice), changes(study, advice)].join("\n")
+  var sections: List<Text> = [
+    heading(study),
+    spread(advice),
+    histogram(advice),
+    changes(study, advice),
+    chains(study, advice.today, "today"),
+  ]
+  if not advice.steps.is_empty() {
+    sections.push(chains(study, advice.outcome(), "after the changes"))
+  }
+
+  sections.join("\n")
 }
 
 fn heading(study: Study) -> Text {

@@ -7,6 +7,8 @@ pub type Cause = round_trip | download | queue | processing
 
 pub data Wait { file: FileId, cause: Cause, from: Tick, to: Tick }
 
+pub fn Wait.ticks(self) -> Int { @to - @from }
+
 // Returns the waits in order. Each begins where the one before it ends, from the start of the visit
 // until the page is usable.
 pub fn chain(page: Page, timeline: Timeline) -> List<Wait> {

@@ -1,0 +1,107 @@
+// The part of the report that explains why the slowest visits are slow.
+part of report
+
+const chains_shown = 2
+
+type SlowVisit { visitor: Visitor, timeline: Timeline, chain: List<Wait> }
+
+// Returns the slowest tenth, slowest first.
+fn slow_visits(study: Study, trial: Trial) -> List<SlowVisit> {
+  visitors = slowest.tenth(trial.times).map(visit => study.visitors[visit])
+  var visits = List<SlowVisit>()
+  for index, timeline in lanes.timelines(study.page, trial.plan, visitors) {
+    visits.push(SlowVisit {
+      visitor: visitors[index],
+      chain: waits.chain(study.page, timeline),
+      timeline,
+    })
+  }
+
+  visits
+}
+
+// The files that a visit's chain goes through.
+fn SlowVisit.route(self) -> List<FileId> {
+  var files = @chain.map(wait => wait.file)
+  files.dedup()
+  files
+}
+
+fn chains(study: Study, trial: Trial, when: Str) -> Text {
+  visits = slow_visits(study, trial)
+  var text = "What the slowest tenth waits for {when}, on average\n" + average_waits(visits)
+
+  var by_route = Map<List<FileId>, List<Size>>()
+  for index, visit in visits { by_route.get_or_insert(visit.route(), []).push(index) }
+  commonest = by_route.values().sorted_by(group => -group.size)
+  for group in commonest.first_items(chains_shown) {
+    text.add(
+      "\n  The chain behind {group.size.with_commas()} of the {counted(visits.size, "slowest visit")}, "
+    )
+    text.add(chain_table(study.page, visits[group[group.size / 2]]))
+  }
+
+  text
+}
+
+table cause_title(cause: Cause) -> Str {
+  :round_trip => "round trips"
+  :download   => "downloads"
+  :queue      => "a busy main thread"
+  :processing => "processing"
+}
+
+fn average_waits(visits: [SlowVisit]) -> Text {
+  var rows = List<List<Text>>()
+  for cause in Cause.all {
+    total = visits.sum(visit => visit.chain.sum(wait => if wait.cause == cause {
+      wait.ticks()
+    } else {
+      0
+    }))
+
+    rows.push([cause_title(cause), (total / visits.size).with_commas()])
+  }
+
+  indented_table(rows, [:left, :right])
+}
+
+fn chain_table(page: Page, visit: SlowVisit) -> Text {
+  var rows: List<List<Text>> = [["from", "for", "file", "wait"]]
+  for wait in visit.chain {
+    rows.push([
+      wait.from.with_commas(),
+      wait.ticks().with_commas(),
+      page.files[wait.file].name,
+      describe_wait(page, visit.timeline, wait),
+    ])
+  }
+
+  "as in this one\n  ({describe_visitor(visit.visitor)}, usable at {usable_at(page, visit.timeline).with_commas()})\n"
+    + indented_table(rows, [:right, :right])
+}
+
+fn describe_visitor(visitor: Visitor) -> Text {
+  link = "{visitor.kbps.with_commas()} kbit/s, {visitor.round_trip.with_commas()} ms round trip"
+  "{link}, {visitor.slowdown.text().without_trailing_zeros()}x slowdown"
+}
+
+fn describe_wait(page: Page, timeline: Timeline, wait: Wait) -> Text {
+  file = page.files[wait.file]
+  rivals = waits.rivals(page, timeline, wait)
+  match wait.cause {
+    :round_trip => "round trip"
+    :download if rivals.is_empty() => "download {counted(file.bytes, "byte")}"
+    :download => "download {counted(file.bytes, "byte")}, beside {first_names(page, rivals)}"
+    :queue => "queue behind {first_names(page, rivals)}"
+    :processing => file.kind.verb
+  }
+}
+
+fn first_names(page: Page, files: [FileId]) -> Text {
+  if files.size <= 3 {
+    names(page, files)
+  } else {
+    "{names(page, files[..2])} and {files.size - 2} more"
+  }
+}
