@@ -5,10 +5,11 @@ import cli
 import io
 import system
 import ./audience
+import ./audit
 import ./lanes
 import ./page_csv
 import ./report
-import ./search { Study }
+import ./search { Advice, Study }
 import ./units { PositiveAmount, max_amount }
 
 // Loads a page over simulated connections, and finds the early fetches and priorities that help its
@@ -20,15 +21,24 @@ data Options {
   seed: Int = 1,                    // draw different visitors
   // the least that a change has to take off the slowest tenth's average
   min_gain: PositiveAmount = 10,
+  check: Bool,  // also run the plain version on every visit that's reported, which is slow
 }
 
 Options is cli.Cli { page as "PAGE", min_gain as "--min-gain MS" }
 
-type Failure = bad_input(Text) | lost_output(Text)
+type Failure = mismatch(Text) | bad_input(Text) | lost_output(Text)
 
 fn parse_file<T: Owned, E: Shown>(file: cli.File, parse: fn(Str) -> T fails E) -> T {
   text = io.read_text(file.path()) catch e { fail Failure.bad_input("{e.unquoted()}") }
   parse(text) catch e { fail Failure.bad_input("{file}: {e}") }
+}
+
+fn check_times(study: Study, advice: Advice) {
+  count = audit.mismatches(study, advice.today)
+    + advice.steps.sum(step => audit.mismatches(study, step.trial))
+  if count > 0 {
+    fail Failure.mismatch("the plain version disagrees on {count} of the visits")
+  }
 }
 
 fn run(options: Options) {
@@ -47,7 +57,14 @@ fn run(options: Options) {
 
   study = Study { page, visitors, min_gain: options.min_gain }
   advice = study.advise(plan)
-  output = report.of(study, advice)
+  var output = report.of(study, advice)
+  if options.check {
+    check_times(study, advice)
+    output.add(
+      "\nEvery visit matches the plain version tick for tick, today and after each step.\n"
+    )
+  }
+
   io.with_stdout(print => print(output)) catch e {
     fail Failure.lost_output("the output is incomplete: {e.text()}")
   }
@@ -61,6 +78,7 @@ fn main() -> u8 {
   options = cli.read<Options>("slowload") catch e { return cli.report(e) }
   run(options) catch failure {
     return match failure {
+      :mismatch(message) => report_error(1, message)
       :bad_input(message) => report_error(2, message)
       :lost_output(message) => report_error(3, message)
     }

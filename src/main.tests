@@ -99,6 +99,15 @@ test "one visitor is enough, and the seed chooses them" with scenarios {
   })
 }
 
+test "--check adds its verdict to the same report" with scenarios {
+  with_tool(() => {
+    command = "page --connections mix --visitors 20"
+    verdict = "\nEvery visit matches the plain version tick for tick, today and after each step.\n"
+    expect run_command(command + " --check")
+      == CommandResult { stdout: run_command(command).stdout + verdict }
+  })
+}
+
 test "bad input exits with 2, and says where" with scenarios {
   with_tool(() => {
     expect run_command("missing") == refusal("missing: no such file or folder")
