@@ -11,7 +11,7 @@ import ./page { FileId, Page, Plan, Priority, document }
 import ./timeline { Timeline, Timing }
 import ./units { Tick, max_amount }
 
-const width = 16
+pub const width = 16
 
 // One number for each lane.
 type Row = [i32; width]

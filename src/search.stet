@@ -66,15 +66,33 @@ type Prospect { change: Change, ceiling: Int }
 // Tries each change on just the slowest tenth, for a tenth of the work. Afterward the slowest tenth
 // is either those visits or slower ones, so a change can't gain more than it does here.
 fn Study.screen(self, current: Trial, changes: [Change]) -> List<Prospect> {
-  slow_visitors = slowest.tenth(current.times).map(visit => @visitors[visit])
-  total = slowest.total_time(current.times)
-  var prospects = parallel.map(changes, change => {
-    times = lanes.usable_times(@page, change.applied_to(current.plan), slow_visitors)
-    Prospect { change, ceiling: total - times.sum() }
-  })
+  slow_visits = slowest.tenth(current.times)
+  visitors = slow_visits.map(visit => @visitors[visit])
+  times = slow_visits.map(visit => current.times[visit])
+  ceilings = parallel.map(
+    changes,
+    change => ceiling(@page, change.applied_to(current.plan), visitors, times),
+  )
+
+  var prospects = List<Prospect>()
+  for index, change in changes {
+    if ceilings[index] is some(most) { prospects.push(Prospect { change, ceiling: most }) }
+  }
 
   prospects.sort_by_int(prospect => -prospect.ceiling)
   prospects
+}
+
+// Returns what a plan takes off the slow visitors' times, which come slowest first. Returns none if
+// the plan is sure to raise one of the top ranks. Most plans do, and one batch of lanes shows it.
+fn ceiling(page: Page, plan: Plan, visitors: [Visitor], times: [Tick]) -> Int? {
+  first_batch = lanes.usable_times(page, plan, visitors.first_items(lanes.width))
+  for rank, time in first_batch.sorted_by(each => -each) {
+    if time > times[rank] { return none }
+  }
+
+  others = lanes.usable_times(page, plan, visitors[first_batch.size..])
+  times.sum() - first_batch.sum() - others.sum()
 }
 
 // Returns the allowed change that gains most, if any gains at least `least_gain`.

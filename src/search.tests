@@ -57,9 +57,9 @@ test "a change that helps one slow visitor a lot and hurts another a little is t
 
 test "a page of one file has nothing to change" { expect changes_for([index], [steady]) == [] }
 
-fn any_study(seed: Int) -> (Study, Plan) {
+fn any_study(seed: Int, most_visitors: Int = 32) -> (Study, Plan) {
   var rng = random.new(seed)
-  (size, count) = (rng.between(2, 7), rng.between(1, 32))
+  (size, count) = (rng.between(2, 7), rng.between(1, most_visitors))
   (page, plan) = samples.any_page(edit rng, size)
   (Study { page, visitors: samples.any_visitors(edit rng, count), min_gain: 1 }, plan)
 }
@@ -96,11 +96,11 @@ fn Study.plain_times(self, plan: Plan) -> List<Tick> {
 }
 
 test "screening finds as good a change as trying each on every visitor" (seed: Int) {
-  (study, plan) = any_study(seed)
+  (study, plan) = any_study(seed, most_visitors: each(32, 320))
   advice = Advice { today: study.run(plan), steps: [] }
   changes = change.of_one_file(plan) + change.of_groups(study.page, plan)
   allowed =
-    changes.map(each => study.run(each.applied_to(plan))).filter(trial => advice.allows(trial))
+    changes.map(change => study.run(change.applied_to(plan))).filter(trial => advice.allows(trial))
   best_gain = allowed.map(trial => advice.gain(trial)).filter(gain => gain >= 1).max()
   expect study.best_step(advice, changes, 1).map(step => advice.gain(step.trial)) == best_gain
 }
