@@ -27,20 +27,9 @@ pub fn is_spared(before: [Tick], after: [Tick]) -> Bool {
   // Each visit that ends after `worst` wasn't delayed, so it was already slower than all that were.
   prove every visit in 0..after.size {
     if after[visit] > before[visit] { longer(after, after[worst]) <= longer(before, before[visit]) }
-  } by {
-    no_fewer_are_longer(after, after[worst], before, before[visit])
   }
 
   10 * after.count(other => other > after[worst]) >= after.size
-}
-
-proof fn no_fewer_are_longer(xs: [Tick], x: Tick, ys: [Tick], y: Tick) {
-  require xs.size == ys.size
-  claim if every i in 0..xs.size { xs[i] <= x or ys[i] > y } { longer(xs, x) <= longer(ys, y) }
-
-  if xs.size > 0 {
-    no_fewer_are_longer(xs[..xs.size - 1], x, ys[..ys.size - 1], y)
-  }
 }
 
 // Of the visits that a change delays, returns the one that ends last.
