@@ -20,7 +20,7 @@
 - A download takes at least one tick, even if it's empty. What it doesn't use of its last tick's share goes to nobody.
 - Each kind of connection gets its share of the visitors to within one. The seed only decides their values within its ranges.
 - An unknown column in either CSV file is refused.
-- Of the changes to one file, each step takes the one that lowers the slowest tenth's average most. A change to several files is taken instead if it gains four times as much, or if no single file gains enough. The document's own fetch is never changed.
+- Of the allowed changes to one file, each step takes the one that lowers the slowest tenth's average most. A change to several files is taken instead if it gains four times as much, or if no single file gains enough. The document's own fetch is never changed.
 - Visits outside the slowest tenth may get slower.
 - A tenth is rounded up. Visits that tie with one in the slowest tenth are protected too.
 - A percentile is the least time that at least that share of visits are within. Averages are rounded down.
