@@ -17,6 +17,34 @@ make_page() {
     }' > page.csv
 }
 
+# make_marketplace SEED FILES BYTES NEEDED_PERCENT
+# Half of the files are images, a third are scripts, and the document reveals a quarter. Whatever
+# leads to a needed file is needed too, so more end up needed than the percentage says.
+make_marketplace() {
+  awk -v state="$1" -v files="$2" -v bytes="$3" -v needed="$4" '
+    function below(n) { state = state * 48271 % 2147483647; return state % n }
+    BEGIN {
+      split("data style font", others, " ")
+      for (id = 0; id < files; id++) {
+        size[id] = id && below(50) == 0 ? 100000 + below(300000) : 2000 * 25 ^ (below(1000) / 1000)
+        total += size[id]
+      }
+      print "file,kind,bytes,cost_ms,revealed_by,needed,priority,early"
+      print "f0,document,40000,20,,yes,high,"
+      for (id = 1; id < files; id++) {
+        die = below(6)
+        kind = die < 3 ? "image" : die < 5 ? "script" : others[1 + below(3)]
+        kb = size[id] * bytes / total / 1000
+        parent = parent_count && below(4) ? parents[below(parent_count)] : 0
+        depth[id] = depth[parent] + 1
+        if (kind != "image" && kind != "font" && depth[id] < 5) parents[parent_count++] = id
+        printf "f%d,%s,%d,%d,f%d,", id, kind, 1000 * kb, kind == "script" ? kb : 1 + kb / 5, parent
+        printf "%s,", below(100) < needed ? "yes" : "no"
+        printf "%s,no\n", kind == "image" ? "low" : kind == "style" || kind == "font" ? "high" : "normal"
+      }
+    }' > page.csv
+}
+
 check() {
   "$PROGRAM" page.csv --check "$@" > out
   grep -q 'matches the plain version tick for tick' out
