@@ -18,7 +18,7 @@ fn any_amount(edit rng: random.Rng, most: Int) -> Int {
 }
 
 pub fn any_page(edit rng: random.Rng, size: Size) -> (Page, Plan) {
-  var files = List<File>(), plan = List<Fetch>()
+  var files = List<File>()
   for id in 0..size {
     parent = if id == 0 { none } else { Size.of(rng.below(id)) }
     files.push(File {
@@ -33,11 +33,26 @@ pub fn any_page(edit rng: random.Rng, size: Size) -> (Page, Plan) {
         true
       },
     })
+  }
 
-    plan.push(Fetch {
-      priority: Priority.all[rng.below(Priority.all.size)],
-      is_early: id > 0 and rng.chance(0.25),
-    })
+  (Page { files }, any_plan(edit rng, size, 0.25))
+}
+
+pub fn any_plan(edit rng: random.Rng, size: Size, early_share: F64) -> Plan {
+  List.filled_by(size, id => Fetch {
+    priority: Priority.all[rng.below(Priority.all.size)],
+    is_early: id > 0 and rng.chance(early_share),
+  })
+}
+
+// No file is empty, and only those that use the main thread reveal others.
+pub fn any_ordinary_page(edit rng: random.Rng, size: Size) -> (Page, Plan) {
+  (page, plan) = any_page(edit rng, size)
+  var files = page.files.map(file => File { ..file, bytes: max(file.bytes, 1) })
+  for file in page.files {
+    if file.revealed_by is some(parent) and not files[parent].kind.uses_main_thread {
+      files[parent].kind = :script
+    }
   }
 
   (Page { files }, plan)

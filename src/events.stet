@@ -1,0 +1,224 @@
+// A page and a plan as a table of events, in which a lane finds all that it needs with one read.
+//
+// The files that are requested together, which are a wave, always arrive in order of the rounds
+// that they take. So a wave is a linked list of events: its landing, which is when its first bytes
+// come, and then each file's arrival. A lane only has to keep track of each list's next event.
+//
+// There's no event for discovery. A file is listed after the one that reveals it, so once both wait
+// for the main thread, they're sure to run in that order. It's enough that an early fetch doesn't
+// join that queue until all that leads to it has arrived.
+import ./page { File, FileId, Page, Plan, Priority, document }
+
+// A link in the low half, and a payload in the high half.
+// - The link holds the next event's place in the table, and above that how many rounds later it is.
+// - A landing's payload is the bits that its wave adds to each round.
+// - An arrival's holds, from the top: the file's own wave and its cost if it uses the main thread,
+//   its tail, the two flags below, and its priority counted from 1.
+//
+// A file's tail is 0 if the page doesn't wait for it. Otherwise it's 1 more than the cost of the
+// longest needed decoding that can't begin until this file has arrived or, if it runs, has run.
+pub type Event = u64
+
+pub const priority_mask: u32 = 3
+pub const comes_twice: u32 = 4  // Two events have this file, and the later one queues it.
+pub const has_wave: u32 = 8
+pub const tail_shift = 4
+
+// This ends a list. It also stands for an event that's more rounds away than a link can say.
+const no_link = u32.max_value()
+
+// A table starts with an event that does nothing, and then has the landings: the document's, the
+// early fetches' and one for each file that uses the main thread. A wave's number is its place.
+const nothing: Event = no_link
+pub const document_wave: u32 = 1
+pub const early_wave: u32 = 2
+pub const first_revealed_wave: u32 = 3
+
+inline fn event(link: u32, payload: u32) -> Event { u64(link) | (u64(payload) << 32) }
+pub inline fn link_of(event: Event) -> u32 { u32.wrap(event) }
+pub inline fn payload_of(event: Event) -> u32 { u32(event >> 32) }
+
+type Shift = Int where 0 <= it < 32
+
+// Fewer would leave room for counts that an F32 can't add exactly, and more too little for a visit.
+const min_place_bits = 9
+const max_place_bits = 14
+
+// Where the fields are, since each is only as wide as the page needs.
+pub data Format {
+  place_bits: Shift,
+  place_mask: u32,
+  tail_mask: u32,
+  cost_shift: Shift,
+  cost_mask: u32,
+  wave_shift: Shift,
+}
+
+// One file at one priority.
+type Download {
+  file: u16,
+  priority: Priority,
+  wave: u16,  // Unless it's an early fetch.
+  link: u32,  // From its wave's landing.
+  payload: u32,
+}
+
+// What the tables of all a page's plans have in common.
+pub type Catalog {
+  pub readonly format: Format,
+  pub readonly awaited: Size,        // How many files have a tail.
+  pub readonly first_arrival: Size,  // The arrivals come after the landings, by FileId.
+  files: [File],
+  downloads: List<Download>,  // Longest first.
+  revealers: List<FileId>,    // By wave, from `first_revealed_wave`.
+}
+
+// Returns none for a page that events can't describe. That's one with an empty file, one in which a
+// font or an image reveals a file, or one whose numbers don't fit.
+pub fn Catalog.of(page: Page) -> Catalog? {
+  files = page.files[..]
+  uses_main_thread = files.map(file => file.kind.uses_main_thread)
+  if files.any(file => file.bytes == 0 or not uses_main_thread[file.revealed_by else document]) {
+    return none
+  }
+
+  revealers = List.filled_by(files.size, id => FileId(id)).filter(id => uses_main_thread[id])
+  first_arrival = first_revealed_wave + revealers.size
+  tails = tails_of(files)
+  place_bits = max(bits_for([first_arrival + files.size + 2 * revealers.size]), min_place_bits)
+  (tail_bits, cost_bits) = (bits_for(tails), bits_for(revealers.map(id => Int(files[id].cost))))
+  wave_shift = tail_shift + tail_bits + cost_bits
+  if place_bits > max_place_bits or wave_shift + bits_for([first_arrival]) > 32 { return none }
+
+  var catalog = Catalog {
+    format: Format {
+      place_bits,
+      place_mask: (u32(1) << place_bits) - 1,
+      tail_mask: (u32(1) << tail_bits) - 1,
+      cost_shift: tail_shift + tail_bits,
+      cost_mask: (u32(1) << cost_bits) - 1,
+      wave_shift,
+    },
+    awaited: tails.count(tail => tail > 0),
+    first_arrival,
+    files,
+    downloads: [],
+    revealers,
+  }
+
+  catalog.downloads = catalog.all_downloads(tails)
+  catalog
+}
+
+fn bits_for(numbers: [Int]) -> Int { u64(numbers.max() else 0).bit_width() }
+
+fn tails_of(files: [File]) -> List<Int> {
+  var tails = files.map(file => Int(file.is_needed))
+  for id, file in files {
+    if file.is_needed and not file.kind.uses_main_thread and file.revealed_by is some(parent) {
+      tails[id] = 1 + file.cost
+      tails[parent] = max(tails[parent], tails[id])
+    }
+  }
+
+  tails
+}
+
+fn Catalog.all_downloads(self, tails: [Int]) -> List<Download> {
+  var waves = List.filled(@files.size, 0), downloads = List<Download>()
+  for index, id in @revealers { waves[id] = first_revealed_wave + index }
+  for id, file in @files {
+    cost = if file.kind.uses_main_thread { file.cost } else { 0 }
+    job = (waves[id] << @format.wave_shift) | (cost << @format.cost_shift)
+    for priority in Priority.all {
+      link = (@rounds(id, priority) << @format.place_bits) | (@first_arrival + id)
+      downloads.push(Download {
+        file: u16(id),
+        priority,
+        wave: u16(if file.revealed_by is some(parent) { waves[parent] } else { document_wave }),
+        link: u32.of(link) else no_link,
+        payload: u32(job | (tails[id] << tail_shift) | (Int(priority) + 1)),
+      })
+    }
+  }
+
+  downloads.sort_by_int(download => -Int(download.link))
+  downloads
+}
+
+fn Catalog.rounds(self, id: FileId, priority: Priority) -> Int {
+  @files[id].bytes.ceil_div(priority.weight)
+}
+
+// The tables of one or more plans, end to end.
+pub type Tables {
+  pub readonly events: List<Event> = [],
+  pub readonly has_twins: Bool = false,  // Whether any file `comes_twice`.
+}
+
+pub fn Tables.new() -> Tables { Tables {} }
+
+// Adds a plan's table, and returns where it starts.
+pub fn Tables.add(edit self, catalog: Catalog, plan: Plan) -> u32 {
+  require plan.size == catalog.files.size
+
+  start = @events.size
+  @events.grow_by(catalog.first_arrival + plan.size, nothing)
+  catalog.link_arrivals(plan, edit @events[start..])
+  for index, id in catalog.revealers {
+    if @events[start + first_revealed_wave + index] != nothing {
+      @events[start + catalog.first_arrival + id] |= event(0, has_wave)
+    }
+
+    if is_early(plan, id) { @delay_until_revealed(start, catalog, plan, id) }
+  }
+
+  u32(start)
+}
+
+fn is_early(plan: Plan, id: FileId) -> Bool { plan[id].is_early and id != document }
+
+// Puts each file at the head of its wave's list, so that the lists end up shortest first.
+fn Catalog.link_arrivals(self, plan: Plan, edit table: [Event]) {
+  for download in @downloads {
+    if plan[download.file].priority != download.priority { continue }
+    wave = if is_early(plan, download.file) { early_wave } else { download.wave }
+    (next, bits) = (link_of(table[wave]), payload_of(table[wave]))
+    link = if next == no_link { no_link } else { next - (download.link & ~@format.place_mask) }
+    table[@first_arrival + download.file] = event(link, download.payload)
+    table[wave] = event(download.link, bits + u32(8 * download.priority.weight))
+  }
+}
+
+// Of an early fetch and the early fetches just above it, it's known which arrives last. The file
+// above those arrives after everything that leads to it, but may come before or after that one.
+fn Tables.delay_until_revealed(edit self, start: Size, catalog: Catalog, plan: Plan, id: FileId) {
+  var last = id, last_rounds = 0, above = id
+  while is_early(plan, above) {
+    rounds = catalog.rounds(above, plan[above].priority)
+    if rounds > last_rounds { (last, last_rounds) = (above, rounds) }
+    above = catalog.files[above].revealed_by else panic("only the document isn't revealed")
+  }
+
+  // Nothing runs before the document, so there's no need to wait for that.
+  arrivals = start + catalog.first_arrival
+  var job = payload_of(@events[arrivals + id]) & ~priority_mask
+  if above != document {
+    @has_twins = true
+    job |= comes_twice
+    @events[arrivals + id] |= event(0, comes_twice)
+    @insert_after(start, arrivals + above, job)
+  }
+
+  if last != id {
+    @insert_after(start, arrivals + last, job)
+    @events[arrivals + id] &= event(no_link, priority_mask)
+  }
+}
+
+// Adds an event in the same round as another.
+fn Tables.insert_after(edit self, start: Size, at: Size, payload: u32) {
+  before = @events[at]
+  @events[at] = event(u32(@events.size - start), payload_of(before))
+  @events.push(event(link_of(before), payload))
+}

@@ -1,0 +1,313 @@
+// The fastest version, which finds only when the page is usable. Each SIMD lane loads the page for
+// one visitor, under a plan of its own.
+//
+// Like lanes.stet, it jumps from event to event and counts rounds. But where that looks at every
+// active file, a lane here keeps three priority queues, and reads one event from a table in a turn.
+// A turn is one long chain of arithmetic, so several packs of lanes take each part of it together.
+//
+// Counts are whole numbers in F32s, whose sums, products and rounded quotients are exact below
+// 2^24. A lane gives up if its numbers could outgrow that, or the room for them in a key.
+import masks
+import ./audience { Visitor }
+import ./events { Catalog, Event, Format, Tables }
+import ./lane_queue { Keys, Queue, Turn, no_key, turns }
+import ./lanes { width }
+import ./units { Tick }
+
+// How many visits it takes to keep a core busy.
+pub const batch_size = 4 * width
+
+// A visitor, and where their plan's table starts.
+pub data Visit { visitor: Visitor, table: u32 }
+
+type Counts = [F32; width]
+const zeros: Counts = [0.0; width]
+const blank: Keys = [0; width]
+
+const exact_limit: F32 = 16_777_216.0
+const far_future: F32 = 2.0 * exact_limit
+
+// The bits that an arrival takes off each round, by the priority in its payload.
+const freed_bits: [F32; 4] = [0.0, 8.0, 32.0, 128.0]
+
+// No field of a key or a payload reaches 2^31, and signed numbers convert faster.
+inline fn to_count(field: u32) -> F32 { F32(i32.wrap(field)) }
+
+// A count that doesn't fit makes a wrong key, but `Pack.is_exact` then fails for its lane.
+inline fn to_key(count: F32, format: Format) -> u32 {
+  u32(count.to_int_clamped(0, 1 << 24)) <<% format.place_bits
+}
+
+// The tick or round in a key. That of `no_key` is too late for any real event.
+inline fn count_in(key: u32, format: Format) -> F32 { to_count(key >> format.place_bits) }
+
+// These are one instruction each, unlike `min` and `max`, which look out for NaNs.
+inline fn sooner(a: F32, b: F32) -> F32 {
+  if a < b { a } else { b }
+}
+
+inline fn later(a: F32, b: F32) -> F32 {
+  if a > b { a } else { b }
+}
+
+type Pack {
+  kbps: Counts = zeros,
+  round_trip: Counts = zeros,
+  slowdown_percent: Counts = zeros,
+  longest_jump: Counts = zeros,  // The most ticks whose bits can be counted at once.
+  table: Keys = blank,
+
+  now: Counts = zeros,
+  round: Counts = zeros,  // Rounds dealt since the link was last idle.
+  round_bits: Counts = zeros,
+  spare_bits: Counts = zeros,
+  next_start: Counts = [far_future; width],  // When the main thread takes the first of `jobs`.
+  awaited: Counts = zeros,  // How many files with a tail have yet to start.
+  last_done: Counts = zeros,  // The latest end of those that have.
+  usable: Counts = zeros,  // This is 0 while the lane runs, and `far_future` if it gave up.
+
+  // What one part of a turn leaves for the next.
+  next_arrival: Counts = zeros,
+  next_done: Counts = zeros,
+  ticks: Counts = zeros,
+  started: Keys = blank,  // A job, or 0.
+  has_landed: Keys = blank,
+  place: Keys = blank,
+  link: Keys = blank,
+  payload: Keys = blank,
+  queued: Keys = blank,  // A job, or `no_key`.
+
+  landings: Queue = Queue(),  // A tick and a place, for each wave that's in flight.
+  arrivals: Queue = Queue(),  // A round and a place, for each wave that's downloading.
+  jobs: Queue = Queue(),      // The payload of each file that waits for the main thread.
+}
+
+// Lanes with no visit of their own repeat the last one.
+inline fn Pack.begin(edit self, catalog: Catalog, visits: [Visit]) {
+  for k in 0..width {
+    visit = visits[min(k, visits.size - 1)]
+    @kbps[k] = F32(visit.visitor.kbps)
+    @round_trip[k] = F32(visit.visitor.round_trip)
+    @slowdown_percent[k] = F32(visit.visitor.slowdown.units)
+    @table[k] = visit.table
+  }
+
+  var document = blank, early = blank
+  for k in 0..width {
+    @longest_jump[k] = (exact_limit / 2.0 / @kbps[k]).floor()
+    document[k] = to_key(@round_trip[k], catalog.format) | events.document_wave
+    early[k] = to_key(2.0 * @round_trip[k], catalog.format) | events.early_wave
+  }
+
+  @awaited = [F32(catalog.awaited); width]
+  @landings.pop_and_push(0, blank, document)
+  @landings.pop_and_push(0, blank, early)
+  @look_ahead(catalog.format)
+}
+
+inline fn Pack.duration(self, k: masks.Lane16, cost: F32) -> F32 {
+  (cost * @slowdown_percent[k] / 100.0).ceil()
+}
+
+// Works out when the next download and the next job would end, if nothing else happened first.
+inline fn Pack.look_ahead(edit self, format: Format) {
+  (arrival, job) = (@arrivals.least(), @jobs.least())
+  for k in 0..width {
+    rounds = count_in(arrival[k], format) - @round[k]
+    ticks = later(((rounds * @round_bits[k] - @spare_bits[k]) / @kbps[k]).ceil(), 1.0)
+    end = if @round_bits[k] == 0.0 { far_future } else { @now[k] + ticks }
+    @next_arrival[k] = if rounds > 0.0 { end } else { @now[k] }
+
+    cost = to_count((job[k] >> format.cost_shift) & format.cost_mask)
+    @next_done[k] = @next_start[k] + @duration(k, cost)
+  }
+}
+
+// Moves each lane to its next event, which may be in the same tick, and starts a job that's due
+// before then. If there is one, it stops no later than the wave of that or the next job could land.
+inline fn Pack.advance(edit self, format: Format, turn: Turn) {
+  (landing, arrival, job) = (@landings.least(), @arrivals.least(), @jobs.least())
+  var requested = blank
+  for k in 0..width {
+    next_landing = count_in(landing[k], format)
+    next = sooner(@next_arrival[k], sooner(next_landing, @now[k] + @longest_jump[k]))
+    starts = (job[k] != no_key) & (@next_start[k] < next)
+    first_byte = @next_done[k] + @round_trip[k]
+    wave = to_key(first_byte, format) | (job[k] >> format.wave_shift)
+    @started[k] = if starts { job[k] } else { 0 }
+    @next_start[k] = if starts { @next_done[k] } else { @next_start[k] }
+    requested[k] = if @started[k] & events.has_wave != 0 { wave } else { no_key }
+
+    now = if starts { sooner(first_byte, next) } else { next }
+    arrived = if now == @next_arrival[k] { arrival[k] } else { no_key }
+    key = if now == next_landing { landing[k] } else { arrived }
+    @place[k] = if key == no_key { @table[k] } else { @table[k] +% (key & format.place_mask) }
+    @has_landed[k] = if now == next_landing { 1 } else { 0 }
+    @ticks[k] = now - @now[k]
+    @now[k] = now
+  }
+
+  @landings.pop_and_push(turn, @has_landed, requested)
+}
+
+// Deals all the rounds of the ticks that have just passed.
+inline fn Pack.deal_rounds(edit self, format: Format) {
+  for k in 0..width {
+    was_busy = (@ticks[k] > 0.0) & (@round_bits[k] != 0.0)
+    was_idle = (@ticks[k] > 0.0) & (@round_bits[k] == 0.0)
+    bits = @spare_bits[k] + @ticks[k] * @kbps[k]
+    rounds: F32 = if was_busy { (bits / @round_bits[k]).floor() } else { 0.0 }
+    @spare_bits[k] = if was_idle { 0.0 } else { bits - rounds * @round_bits[k] }
+
+    // A count that has grown too large stays, for `is_exact` to see.
+    restarts = was_idle & (@round[k] < count_in(no_key, format))
+    @round[k] = if restarts { 0.0 } else { @round[k] + rounds }
+  }
+}
+
+inline fn Pack.read_event(edit self, table: [Event]) {
+  var found = [Event(0); width]
+  place = copy @place
+  for k in 0..width { found[k] = table[Int(place[k])] }
+  for k in 0..width {
+    @link[k] = events.link_of(found[k])
+    @payload[k] = events.payload_of(found[k])
+  }
+}
+
+inline fn Pack.add_tails(edit self, format: Format, files: Keys, from: Counts) {
+  for k in 0..width {
+    tail = (files[k] >> events.tail_shift) & format.tail_mask
+    done = from[k] + @duration(k, to_count(tail) - 1.0)
+    @last_done[k] = if tail != 0 { later(done, @last_done[k]) } else { @last_done[k] }
+    @awaited[k] = if tail != 0 { @awaited[k] - 1.0 } else { @awaited[k] }
+  }
+}
+
+inline fn Pack.apply_event(edit self, format: Format, turn: Turn) {
+  (arrival, second_job) = (@arrivals.least(), @jobs.second(turn))
+  var following = blank, arrived = blank, decoded = blank
+  for k in 0..width {
+    // A job mustn't overtake one that was due to start before it came, so it waits for a later
+    // turn.
+    is_behind = (@started[k] != 0) & (@next_start[k] < @now[k]) & (second_job[k] != no_key)
+    is_put_off = is_behind & (@payload[k] >> format.wave_shift != 0)
+
+    has_landed = @has_landed[k] != 0
+    round = if has_landed { to_key(@round[k], format) } else { arrival[k] & ~format.place_mask }
+    following[k] = if is_put_off { no_key } else { round.saturating_add(@link[k]) }
+    arrived[k] = if is_put_off | has_landed { 0 } else { @payload[k] }
+    freed = freed_bits[Int(arrived[k] & events.priority_mask)]
+    @round_bits[k] += if has_landed { to_count(@payload[k]) } else { -freed }
+
+    // The main thread is shut until the document comes, since that leads to every other file.
+    wave = arrived[k] >> format.wave_shift
+    start = if wave != 0 { later(@now[k], @next_start[k]) } else { @next_start[k] }
+    @next_start[k] = if wave == events.first_revealed_wave { @now[k] } else { start }
+    @queued[k] = if wave != 0 { arrived[k] } else { no_key }
+    decoded[k] = if wave != 0 { 0 } else { arrived[k] }
+  }
+
+  @arrivals.pop_and_push(turn, arrived, following)
+  @add_tails(format, decoded, @now)
+}
+
+// Turns away a job that comes twice, the first time. `seen` has a bit for each wave.
+inline fn Pack.await_twin(edit self, format: Format, edit seen: [Keys]) {
+  var word = blank, bit = blank, found = blank
+  for k in 0..width {
+    wave = @queued[k] >> format.wave_shift
+    is_twin = (@queued[k] != no_key) & (@queued[k] & events.comes_twice != 0)
+    word[k] = wave >> 5
+    bit[k] = if is_twin { u32(1) << Int(wave & 31) } else { 0 }
+  }
+
+  for index, edit row in seen {
+    var bits = copy row
+    for k in 0..width {
+      is_here = word[k] == u32(index)
+      found[k] = if is_here { bits[k] } else { found[k] }
+      bits[k] = if is_here { bits[k] | bit[k] } else { bits[k] }
+    }
+
+    row = bits
+  }
+
+  for k in 0..width {
+    @queued[k] = if bit[k] & ~found[k] != 0 { no_key } else { @queued[k] }
+  }
+}
+
+simd fn take_turn(
+  edit packs: [Pack],
+  edit seen: [Keys],
+  format: Format,
+  tables: Tables,
+  turn: Turn,
+) {
+  for edit pack in packs { pack.advance(format, turn) }
+  for edit pack in packs {
+    pack.deal_rounds(format)
+    pack.add_tails(format, pack.started, pack.next_done)
+    pack.read_event(tables.events)
+  }
+
+  for edit pack in packs { pack.apply_event(format, turn) }
+  words = seen.size / packs.size
+  for index, edit pack in packs {
+    if words > 0 { pack.await_twin(format, edit seen.chunk(index, words)) }
+    pack.jobs.pop_and_push(turn, pack.started, pack.queued)
+    if turn == turns - 1 {
+      pack.landings.settle()
+      pack.arrivals.settle()
+      pack.jobs.settle()
+    }
+
+    pack.look_ahead(format)
+  }
+}
+
+// Says whether all of a lane's numbers so far have fitted. None of them falls back once it's too
+// large.
+inline fn Pack.is_exact(self, k: masks.Lane16, format: Format) -> Bool {
+  most_cost = to_count(format.cost_mask | format.tail_mask)
+  last_request: F32 = if @next_start[k] == far_future { 0.0 } else { @next_start[k] }
+  last_landing = later(last_request, @round_trip[k]) + @round_trip[k]
+  (@longest_jump[k] >= 1.0)
+    & (most_cost * @slowdown_percent[k] < exact_limit)
+    & (later(later(@now[k], last_landing), @round[k]) < count_in(no_key, format))
+}
+
+// Notes the outcome of each lane that has just ended, and says whether any is still running.
+inline fn Pack.collect(edit self, format: Format) -> Bool {
+  var usable = copy @usable
+  for k in 0..width {
+    so_far: F32 = if @awaited[k] == 0.0 { @last_done[k] } else { 0.0 }
+    outcome = if @is_exact(k, format) { so_far } else { far_future }
+    usable[k] = if usable[k] == 0.0 { outcome } else { usable[k] }
+  }
+
+  @usable = usable
+  masks.bitmask_x16(k => usable[k] == 0.0) != 0
+}
+
+simd fn run(catalog: Catalog, tables: Tables, visits: [Visit]) -> List<Pack> {
+  var packs = List.filled(visits.size.ceil_div(width), Pack {})
+  for index, edit pack in packs { pack.begin(catalog, visits.chunk_up_to(index, width)) }
+  words = if tables.has_twins { catalog.first_arrival.ceil_div(32) } else { 0 }
+  var seen = List.filled(packs.size * words, blank)
+  loop {
+    var running = 0
+    for edit pack in packs { running += Int(pack.collect(catalog.format)) }
+    if running == 0 { return packs }
+    for turn in 0..turns {
+      take_turn(edit packs, edit seen, catalog.format, tables, turn)
+    }
+  }
+}
+
+// Returns when the page becomes usable in each visit, or none where the lane gave up.
+pub fn usable_times(catalog: Catalog, tables: Tables, visits: [Visit]) -> List<Tick?> {
+  packs = run(catalog, tables, visits)
+  List.filled_by(visits.size, at => packs[at / width].usable[at % width].to_int(1, 1 << 24))
+}
