@@ -58,6 +58,11 @@ pub fn any_ordinary_page(edit rng: random.Rng, size: Size) -> (Page, Plan) {
   (Page { files }, plan)
 }
 
+// Few of `any_page`'s are ordinary, and half of these are.
+pub fn any_kind_of_page(edit rng: random.Rng, size: Size) -> (Page, Plan) {
+  if rng.chance(0.5) { any_page(edit rng, size) } else { any_ordinary_page(edit rng, size) }
+}
+
 // Their links range from several ticks for one round to a whole page in one tick.
 pub fn any_visitors(edit rng: random.Rng, count: Size) -> List<Visitor> {
   List.filled_by(count, _ => Visitor {

@@ -3,6 +3,7 @@ import parallel
 import ./audience { Visitor }
 import ./change { Change }
 import ./lanes
+import ./loader { Loader, VisitId }
 import ./page { Page, Plan }
 import ./slowest { is_spared }
 import ./units { PositiveAmount, Tick }
@@ -56,7 +57,8 @@ fn Advice.gain(self, trial: Trial) -> Int {
 }
 
 fn Study.run(self, take plan: Plan) -> Trial {
-  times = lanes.usable_times(@page, plan, @visitors)
+  times =
+    Loader(@page, @visitors).times(plan, List.filled_by(@visitors.size, visit => VisitId(visit)))
   Trial { plan, times }
 }
 
@@ -67,12 +69,10 @@ type Prospect { change: Change, ceiling: Int }
 // is either those visits or slower ones, so a change can't gain more than it does here.
 fn Study.screen(self, current: Trial, changes: [Change]) -> List<Prospect> {
   slow_visits = slowest.tenth(current.times)
-  visitors = slow_visits.map(visit => @visitors[visit])
+  (loader, visits) = (Loader(@page, @visitors), slow_visits.map(visit => VisitId(visit)))
   times = slow_visits.map(visit => current.times[visit])
-  ceilings = parallel.map(
-    changes,
-    change => ceiling(@page, change.applied_to(current.plan), visitors, times),
-  )
+  ceilings =
+    parallel.map(changes, change => ceiling(loader, change.applied_to(current.plan), visits, times))
 
   var prospects = List<Prospect>()
   for index, change in changes {
@@ -85,13 +85,13 @@ fn Study.screen(self, current: Trial, changes: [Change]) -> List<Prospect> {
 
 // Returns what a plan takes off the slow visitors' times, which come slowest first. Returns none if
 // the plan is sure to raise one of the top ranks. Most plans do, and one batch of lanes shows it.
-fn ceiling(page: Page, plan: Plan, visitors: [Visitor], times: [Tick]) -> Int? {
-  first_batch = lanes.usable_times(page, plan, visitors.first_items(lanes.width))
+fn ceiling(loader: Loader, plan: Plan, visits: [VisitId], times: [Tick]) -> Int? {
+  first_batch = loader.times(plan, visits.first_items(lanes.width))
   for rank, time in first_batch.sorted_by(each => -each) {
     if time > times[rank] { return none }
   }
 
-  others = lanes.usable_times(page, plan, visitors[first_batch.size..])
+  others = loader.times(plan, visits[first_batch.size..])
   times.sum() - first_batch.sum() - others.sum()
 }
 

@@ -1,0 +1,60 @@
+// Finds when a page is usable, by packs.stet where that can tell, and otherwise by lanes.stet.
+import ./audience { Visitor }
+import ./events { Catalog, Tables }
+import ./lanes
+import ./packs { Visit, batch_size }
+import ./page { Fetch, Page, Plan }
+import ./units { Tick }
+
+// A visitor's position in the loader's list.
+pub type VisitId = u32
+
+pub type Loader { page: read Page, visitors: [Visitor], catalog: Catalog? }
+
+// Each visitor has to pass `lanes.can_load`.
+pub fn Loader.new(page: Page, visitors: [Visitor]) -> Loader {
+  Loader { page, visitors, catalog: Catalog.of(page) }
+}
+
+// Returns the time of each of these visits, using all cores.
+pub fn Loader.times(self, plan: Plan, visits: [VisitId]) -> List<Tick> {
+  var times = List.filled(visits.size, 0)
+  times.parallel_chunks(batch_size, (first, edit batch) => {
+    batch.copy_from(@times_of([Run { plan, visits: visits[first..first + batch.size] }]))
+  })
+
+  times
+}
+
+pub data Run { plan: [Fetch], visits: [VisitId] }
+
+// Returns the times of each run in turn. Together they should have about `batch_size` visits.
+pub fn Loader.times_of(self, runs: [Run]) -> List<Tick> {
+  found = @quick_times(runs)
+  var times = List<Tick>()
+  for run in runs {
+    for part in run.visits.chunks(lanes.width) {
+      known = found[times.size..times.size + part.size].filter_map(time => time)
+      times.append(
+        if known.size == part.size {
+          known
+        } else {
+          lanes.usable_times(@page, run.plan, part.map(visit => @visitors[visit]))
+        }
+      )
+    }
+  }
+
+  times
+}
+
+fn Loader.quick_times(self, runs: [Run]) -> List<Tick?> {
+  catalog = @catalog else return List.filled(runs.sum(run => run.visits.size), none)
+  var tables = Tables(), visits = List<Visit>()
+  for run in runs {
+    table = tables.add(catalog, run.plan)
+    for visit in run.visits { visits.push(Visit { visitor: @visitors[visit], table }) }
+  }
+
+  packs.usable_times(catalog, tables, visits)
+}
