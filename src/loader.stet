@@ -3,13 +3,17 @@ import ./audience { Visitor }
 import ./events { Catalog, Tables }
 import ./lanes
 import ./packs { Visit, batch_size }
-import ./page { Fetch, Page, Plan }
+import ./page { Page, Plan }
 import ./units { Tick }
 
 // A visitor's position in the loader's list.
 pub type VisitId = u32
 
-pub type Loader { page: read Page, visitors: [Visitor], catalog: Catalog? }
+pub type Loader {
+  pub readonly page: read Page,
+  pub readonly visitors: [Visitor],
+  catalog: Catalog?,
+}
 
 // Each visitor has to pass `lanes.can_load`.
 pub fn Loader.new(page: Page, visitors: [Visitor]) -> Loader {
@@ -26,7 +30,7 @@ pub fn Loader.times(self, plan: Plan, visits: [VisitId]) -> List<Tick> {
   times
 }
 
-pub data Run { plan: [Fetch], visits: [VisitId] }
+pub data Run { plan: read Plan, visits: [VisitId] }
 
 // Returns the times of each run in turn. Together they should have about `batch_size` visits.
 pub fn Loader.times_of(self, runs: [Run]) -> List<Tick> {

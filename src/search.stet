@@ -2,6 +2,7 @@
 import parallel
 import ./audience { Visitor }
 import ./change { Change }
+import ./draft { Draft }
 import ./lanes
 import ./loader { Loader, VisitId }
 import ./page { Page, Plan }
@@ -51,25 +52,14 @@ fn Advice.allows(self, trial: Trial) -> Bool {
   is_spared(@today.times, trial.times) and slowest.keeps_ranks(@outcome().times, trial.times)
 }
 
-// What a trial takes off the slowest tenth's total time, beyond the steps so far.
-fn Advice.gain(self, trial: Trial) -> Int {
-  slowest.total_time(@outcome().times) - slowest.total_time(trial.times)
-}
-
-fn Study.run(self, take plan: Plan) -> Trial {
-  times =
-    Loader(@page, @visitors).times(plan, List.filled_by(@visitors.size, visit => VisitId(visit)))
-  Trial { plan, times }
-}
-
 // The most that a change could take off the slowest tenth's total time.
 type Prospect { change: Change, ceiling: Int }
 
 // Tries each change on just the slowest tenth, for a tenth of the work. Afterward the slowest tenth
 // is either those visits or slower ones, so a change can't gain more than it does here.
-fn Study.screen(self, current: Trial, changes: [Change]) -> List<Prospect> {
+fn screen(loader: Loader, current: Trial, changes: [Change]) -> List<Prospect> {
   slow_visits = slowest.tenth(current.times)
-  (loader, visits) = (Loader(@page, @visitors), slow_visits.map(visit => VisitId(visit)))
+  visits = slow_visits.map(visit => VisitId(visit))
   times = slow_visits.map(visit => current.times[visit])
   ceilings =
     parallel.map(changes, change => ceiling(loader, change.applied_to(current.plan), visits, times))
@@ -95,58 +85,77 @@ fn ceiling(loader: Loader, plan: Plan, visits: [VisitId], times: [Tick]) -> Int?
   times.sum() - first_batch.sum() - others.sum()
 }
 
-// Returns the allowed change that gains most, if any gains at least `least_gain`.
-fn Study.best_step(self, advice: Advice, changes: [Change], least_gain: Int) -> Step? {
-  claim if result is some(step) { advice.allows(step.trial) }
+// What the search for one step starts from.
+type Search {
+  loader: read Loader,
+  advice: read Advice,
+  current: read Draft,  // Of the advice's outcome.
+  least_gain: Int,
+}
 
-  current = advice.outcome()
-  var best: Step? = none, gain_needed = least_gain
-  for prospect in @screen(current, changes) {
+// A change that does no harm, and the plan that it leads to.
+type Proposal { change: Change, draft: Draft }
+
+// Returns none if the change does harm, or leaves the slowest tenth's total over `most_total`.
+fn Search.propose(self, change: Change, likely: [VisitId], most_total: Int) -> Proposal? {
+  draft = try Draft.of(@loader, change.applied_to(@current.plan), likely, most_total)
+  if draft.is_harmless(@advice.today.times, @current) { Proposal { change, draft } } else { none }
+}
+
+// What a proposal takes off the slowest tenth's total time, beyond the steps so far.
+fn Search.gain(self, proposal: Proposal) -> Int {
+  @current.total_time() - proposal.draft.total_time()
+}
+
+// Returns the harmless change that gains most, if any gains at least `least_gain`.
+fn Search.best(self, changes: [Change], least_gain: Int) -> Proposal? {
+  likely = @current.top_visits()
+  var best: Proposal? = none, gain_needed = least_gain
+  for prospect in screen(@loader, @advice.outcome(), changes) {
     if prospect.ceiling < gain_needed { break }
-    trial = @run(prospect.change.applied_to(current.plan))
-    gain = advice.gain(trial)
-    if gain >= gain_needed and advice.allows(trial) {
-      best = Step { change: prospect.change, trial }
-      gain_needed = gain + 1
-    }
+    proposal = @propose(prospect.change, likely, @current.total_time() - gain_needed) else continue
+    gain_needed = @gain(proposal) + 1
+    best = proposal
   }
 
   best
 }
 
 // Leaves out each file of a group that the change does as well without.
-fn Study.trimmed(self, advice: Advice, take step: Step) -> Step {
-  claim if advice.allows((old step).trial) { advice.allows(result.trial) }
-
-  for left_out in copy step.change.files {
-    smaller = Change { ..step.change, files: step.change.files.filter(id => id != left_out) }
-    trial = @run(smaller.applied_to(advice.outcome().plan))
-    is_as_good = slowest.total_time(trial.times) <= slowest.total_time(step.trial.times)
-    if is_as_good and advice.allows(trial) { step = Step { change: smaller, trial } }
+fn Search.trimmed(self, take proposal: Proposal) -> Proposal {
+  var likely = proposal.draft.top_visits()
+  for left_out in copy proposal.change.files {
+    files = proposal.change.files.filter(id => id != left_out)
+    smaller = Change { files, hint: proposal.change.hint }
+    proposal = @propose(smaller, likely, proposal.draft.total_time()) else continue
+    likely = proposal.draft.top_visits()
   }
 
-  step
+  proposal
 }
 
-fn Study.next_step(self, advice: Advice) -> Step? {
-  claim if result is some(step) { advice.allows(step.trial) }
-
-  plan = advice.outcome().plan
-  least_gain = @min_gain * @visitors.size.ceil_div(10)
-  single = @best_step(advice, change.of_one_file(plan), least_gain)
-  group_gain = if single is some(step) {
-    group_premium * advice.gain(step.trial)
-  } else {
-    least_gain
-  }
-
-  group = @best_step(advice, change.of_groups(@page, plan), group_gain) else return single
-  @trimmed(advice, group)
+fn Search.next(self) -> Proposal? {
+  single = @best(change.of_one_file(@current.plan), @least_gain)
+  group_gain = if single is some(found) { group_premium * @gain(found) } else { @least_gain }
+  group = @best(change.of_groups(@loader.page, @current.plan), group_gain) else return single
+  @trimmed(group)
 }
 
 // This ends because each step lowers the slowest tenth's total time.
 pub fn Study.advise(self, plan: Plan) -> Advice {
-  var advice = Advice { today: @run(plan), steps: [] }
-  while @next_step(advice) is some(step) { advice.steps.push(step) }
-  advice
+  loader = Loader(@page, @visitors)
+  times = loader.times(plan, List.filled_by(@visitors.size, visit => VisitId(visit)))
+  least_gain = @min_gain * @visitors.size.ceil_div(10)
+  var current = Draft.of_all(plan, times)
+  var advice = Advice { today: Trial { plan, times }, steps: [] }
+  loop {
+    search = Search { loader, advice, current, least_gain }
+    Proposal { change, draft } = search.next() else return advice
+    current = draft
+    trial = Trial { times: current.complete(loader), plan: current.plan }
+
+    // The search takes shortcuts that aren't proved, so the proved rule has the last word.
+    if not advice.allows(trial) { panic("a draft judges a plan as all of its visits would") }
+    advice.steps.push(Step { change, trial })
+  }
 }

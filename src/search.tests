@@ -51,7 +51,7 @@ test "a change that helps one slow visitor a lot and hurts another a little is t
   early = Change { files: [2], hint: Hint { is_early: true, priority: :low } }
   advice = study.advise(plan)
   expect advice.today.times[18..] == [3002, 2155]
-  expect study.run(early.applied_to(plan)).times[18..] == [2151, 2255]
+  expect study.plain_times(early.applied_to(plan))[18..] == [2151, 2255]
   expect advice.steps.is_empty()
 }
 
@@ -60,7 +60,7 @@ test "a page of one file has nothing to change" { expect changes_for([index], [s
 fn any_study(seed: Int, most_visitors: Int = 32) -> (Study, Plan) {
   var rng = random.new(seed)
   (size, count) = (rng.between(2, 7), rng.between(1, most_visitors))
-  (page, plan) = samples.any_page(edit rng, size)
+  (page, plan) = samples.any_kind_of_page(edit rng, size)
   (Study { page, visitors: samples.any_visitors(edit rng, count), min_gain: 1 }, plan)
 }
 
@@ -95,12 +95,57 @@ fn Study.plain_times(self, plan: Plan) -> List<Tick> {
   @visitors.map(visitor => usable_at(@page, plain.load(@page, plan, visitor)))
 }
 
-test "screening finds as good a change as trying each on every visitor" (seed: Int) {
-  (study, plan) = any_study(seed, most_visitors: each(32, 320))
-  advice = Advice { today: study.run(plan), steps: [] }
-  changes = change.of_one_file(plan) + change.of_groups(study.page, plan)
-  allowed =
-    changes.map(change => study.run(change.applied_to(plan))).filter(trial => advice.allows(trial))
-  best_gain = allowed.map(trial => advice.gain(trial)).filter(gain => gain >= 1).max()
-  expect study.best_step(advice, changes, 1).map(step => advice.gain(step.trial)) == best_gain
+test "the search finds the same steps as trying each change on every visitor" (seed: Int) {
+  (study, plan) = any_study(seed)
+  expect study.advise(plan).steps == study.plain_steps(plan, Int.max_value())
+}
+
+test "its first step is the same for many visitors too" (seed: Int) {
+  (study, plan) = any_study(seed, most_visitors: 320)
+  expect study.advise(plan).steps.first_items(1) == study.plain_steps(plan, 1)
+}
+
+// The search without its shortcuts.
+fn Study.plain_steps(self, plan: Plan, most_steps: Int) -> List<Step> {
+  today = Trial { plan, times: lanes.usable_times(@page, plan, @visitors) }
+  var advice = Advice { today, steps: [] }
+  while advice.steps.size < most_steps and @plain_next(advice) is some(step) {
+    advice.steps.push(step)
+  }
+
+  advice.steps
+}
+
+fn Study.plain_next(self, advice: Advice) -> Step? {
+  plan = advice.outcome().plan
+  least_gain = @min_gain * @visitors.size.ceil_div(10)
+  single = @plain_best(advice, change.of_one_file(plan), least_gain)
+  group_gain = single.map(step => 4 * advice.gain(step)) else least_gain
+  var group = @plain_best(advice, change.of_groups(@page, plan), group_gain) else return single
+  for left_out in copy group.change.files {
+    files = group.change.files.filter(id => id != left_out)
+    smaller = @plain_step(advice, Change { ..group.change, files })
+    if advice.gain(smaller) >= advice.gain(group) and advice.allows(smaller.trial) {
+      group = smaller
+    }
+  }
+
+  group
+}
+
+// Of changes that gain the same, the one that does most for those who are slow now wins.
+fn Study.plain_best(self, advice: Advice, changes: [Change], least_gain: Int) -> Step? {
+  slow_visits = slowest.tenth(advice.outcome().times)
+  steps = changes.map(change => @plain_step(advice, change))
+  allowed = steps.filter(step => advice.gain(step) >= least_gain and advice.allows(step.trial))
+  allowed.min_by(step => (-advice.gain(step), slow_visits.sum(visit => step.trial.times[visit])))
+}
+
+fn Study.plain_step(self, advice: Advice, change: Change) -> Step {
+  plan = change.applied_to(advice.outcome().plan)
+  Step { change, trial: Trial { times: lanes.usable_times(@page, plan, @visitors), plan } }
+}
+
+fn Advice.gain(self, step: Step) -> Int {
+  slowest.total_time(@outcome().times) - slowest.total_time(step.trial.times)
 }

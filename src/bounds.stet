@@ -1,0 +1,67 @@
+// How soon and how late a page can be usable, worked out without loading it.
+import ./audience { Visitor }
+import ./page { Page, Plan, document }
+import ./units { Tick }
+
+// Round trips, downloading and processing that happen one after another.
+pub type Bound { round_trips: Int, bytes: Int, cost: Int, extra_ticks: Int }
+
+pub fn Bound.for_visitor(self, visitor: Visitor) -> Tick {
+  @round_trips * visitor.round_trip
+    + 8 * @bytes / visitor.kbps
+    + @cost * visitor.slowdown.units / 100
+    + @extra_ticks
+}
+
+// Under any plan, the link is idle for a round trip, and then has to carry every needed file.
+pub fn soonest(page: Page) -> Bound {
+  bytes = page.files.sum(file => if file.is_needed { file.bytes } else { 0 })
+  Bound { round_trips: 1, bytes, cost: 0, extra_ticks: 0 }
+}
+
+// Totals over a file and all that lead to it.
+type Chain { files: Int = 0, rounds: Int = 0, decoding_cost: Int = 0 }
+
+// No needed file's chain has more of anything than this.
+fn longest_chain(page: Page, plan: Plan) -> Chain {
+  var chains = List<Chain>(), longest = Chain {}
+  for id, file in page.files {
+    var chain = if file.revealed_by is some(parent) { chains[parent] } else { Chain {} }
+    chain.files += 1
+    chain.rounds += file.bytes.ceil_div(plan[id].priority.weight)
+    if not file.kind.uses_main_thread { chain.decoding_cost += file.cost }
+    chains.push(chain)
+    if file.is_needed {
+      longest.files = max(longest.files, chain.files)
+      longest.rounds = max(longest.rounds, chain.rounds)
+      longest.decoding_cost = max(longest.decoding_cost, chain.decoding_cost)
+    }
+  }
+
+  longest
+}
+
+// At each tick until the last needed file is done, some file in its chain is in flight, downloading
+// or being decoded, or else the main thread is busy. While the chain downloads, no other file gets
+// more than its share of the chain's rounds.
+pub fn latest(page: Page, plan: Plan) -> Bound {
+  require plan.size == page.files.size
+
+  chain = longest_chain(page, plan)
+  var bytes = 0, total_weight = 0, cost = chain.decoding_cost
+  for id, file in page.files {
+    weight = plan[id].priority.weight
+    bytes += min(file.bytes, weight * chain.rounds)
+    total_weight += weight
+    if file.kind.uses_main_thread { cost += file.cost }
+  }
+
+  // Each download in the chain can leave a round unfinished. Any download can waste a tick and
+  // twice its weight as it ends, and any processing time can be rounded up by a tick.
+  Bound {
+    round_trips: chain.files,
+    bytes: bytes + (chain.files + 2) * total_weight,
+    cost,
+    extra_ticks: 2 * plan.size + chain.files + 2,
+  }
+}

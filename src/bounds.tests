@@ -1,0 +1,26 @@
+import random
+import ./plain
+import ./samples { page_of, steady }
+import ./timeline { usable_at }
+import ./lanes
+
+test "every visit is within its bounds" (seed: Int) {
+  var rng = random.new(seed)
+  size = rng.between(1, 12)
+  (page, plan) = samples.any_page(edit rng, size)
+  for visitor in samples.any_visitors(edit rng, 8) + [Visitor { ..steady, kbps: 7 }] {
+    time = usable_at(page, plain.load(page, plan, visitor))
+    expect soonest(page).for_visitor(visitor) <= time <= latest(page, plan).for_visitor(visitor)
+  }
+}
+
+test "a large file that isn't needed only counts for its share" {
+  (page, plan) = page_of([
+    "index,document,1000,5,,yes,high,",
+    "app,script,160000,20,index,yes,high,",
+    "video,image,9000000,0,index,no,low,",
+  ])
+  expect soonest(page).for_visitor(steady) == 1620
+  expect lanes.usable_times(page, plan, [steady]) == [1756]
+  expect latest(page, plan).for_visitor(steady) == 1766
+}

@@ -1,0 +1,26 @@
+import random
+import ./lanes
+import ./samples
+import ./slowest
+
+test "a draft judges a plan as the times of all its visits would" (seed: Int) {
+  var rng = random.new(seed)
+  (size, count) = (rng.between(2, 7), rng.between(1, 20))
+  (page, first_plan) = samples.any_kind_of_page(edit rng, size)
+
+  // Each visitor has a double, so that times tie.
+  distinct = samples.any_visitors(edit rng, count)
+  visitors = distinct + distinct[rng.below(2)..]
+  plans = [first_plan, samples.any_plan(edit rng, size, 0.5), samples.any_plan(edit rng, size, 1.0)]
+  [today, before, after] =
+    plans.map(plan => lanes.usable_times(page, plan, visitors)) else panic("there are three plans")
+
+  (loader, last) = (Loader(page, visitors), Draft.of_all(plans[1], before))
+  total = slowest.total_time(after)
+  expect Draft.of(loader, plans[2], last.top_visits(), total - 1) is none
+  var draft = Draft.of(loader, plans[2], last.top_visits(), total) else panic("it's within that")
+  expect draft.total_time() == total
+  expect draft.is_harmless(today, last)
+    == (slowest.is_spared(today, after) and slowest.keeps_ranks(before, after))
+  expect draft.complete(loader) == after
+}
