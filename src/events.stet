@@ -178,11 +178,22 @@ pub fn Tables.add(edit self, catalog: Catalog, plan: Plan) -> u32 {
 
 fn is_early(plan: Plan, id: FileId) -> Bool { plan[id].is_early and id != document }
 
+inline fn Download.wave_under(self, plan: Plan) -> u32 {
+  if is_early(plan, @file) { early_wave } else { @wave }
+}
+
+// Returns the wave that each file is requested with.
+pub fn Catalog.waves(self, plan: Plan) -> List<u32> {
+  var waves = List.filled(plan.size, u32(0))
+  for download in @downloads { waves[download.file] = download.wave_under(plan) }
+  waves
+}
+
 // Puts each file at the head of its wave's list, so that the lists end up shortest first.
 fn Catalog.link_arrivals(self, plan: Plan, edit table: [Event]) {
   for download in @downloads {
     if plan[download.file].priority != download.priority { continue }
-    wave = if is_early(plan, download.file) { early_wave } else { download.wave }
+    wave = download.wave_under(plan)
     (next, bits) = (link_of(table[wave]), payload_of(table[wave]))
     link = if next == no_link { no_link } else { next - (download.link & ~@format.place_mask) }
     table[@first_arrival + download.file] = event(link, download.payload)

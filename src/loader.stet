@@ -1,4 +1,5 @@
 // Finds when a page is usable, by packs.stet where that can tell, and otherwise by lanes.stet.
+import masks
 import ./audience { Visitor }
 import ./events { Catalog, Tables }
 import ./lanes
@@ -61,4 +62,18 @@ fn Loader.quick_times(self, runs: [Run]) -> List<Tick?> {
   }
 
   packs.usable_times(catalog, tables, visits)
+}
+
+// Returns a mask for each file, of the visits whose time its priority could change. In the others,
+// all that's needed has started before the file's first byte.
+pub fn Loader.exposure(self, plan: Plan, visits: [VisitId]) -> List<u64> {
+  require visits.size <= batch_size
+
+  everyone = masks.bitmask_x64(at => at < visits.size)
+  catalog = @catalog else return List.filled(plan.size, everyone)
+  var tables = Tables()
+  table = tables.add(catalog, plan)
+  landed =
+    packs.landings(catalog, tables, visits.map(visit => Visit { visitor: @visitors[visit], table }))
+  catalog.waves(plan).map(wave => landed[wave])
 }

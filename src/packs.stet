@@ -291,7 +291,12 @@ inline fn Pack.collect(edit self, format: Format) -> Bool {
   masks.bitmask_x16(k => usable[k] == 0.0) != 0
 }
 
-simd fn run(catalog: Catalog, tables: Tables, visits: [Visit]) -> List<Pack> {
+simd fn run(
+  catalog: Catalog,
+  tables: Tables,
+  visits: [Visit],
+  after_turn: fn([Pack]),
+) -> List<Pack> {
   var packs = List.filled(visits.size.ceil_div(width), Pack {})
   for index, edit pack in packs { pack.begin(catalog, visits.chunk_up_to(index, width)) }
   words = if tables.has_twins { catalog.first_arrival.ceil_div(32) } else { 0 }
@@ -302,12 +307,41 @@ simd fn run(catalog: Catalog, tables: Tables, visits: [Visit]) -> List<Pack> {
     if running == 0 { return packs }
     for turn in 0..turns {
       take_turn(edit packs, edit seen, catalog.format, tables, turn)
+      after_turn(packs)
     }
   }
 }
 
 // Returns when the page becomes usable in each visit, or none where the lane gave up.
 pub fn usable_times(catalog: Catalog, tables: Tables, visits: [Visit]) -> List<Tick?> {
-  packs = run(catalog, tables, visits)
-  List.filled_by(visits.size, at => packs[at / width].usable[at % width].to_int(1, 1 << 24))
+  packs = run(catalog, tables, visits, _ => {})
+  List.filled_by(visits.size, at => usable_time(packs, at))
+}
+
+inline fn usable_time(packs: [Pack], at: Size) -> Tick? {
+  packs[at / width].usable[at % width].to_int(1, 1 << 24)
+}
+
+// Returns a mask for each wave, of the visits in which it may land before the page is usable.
+pub fn landings(catalog: Catalog, tables: Tables, visits: [Visit]) -> List<u64> {
+  require visits.size <= batch_size
+
+  var landed = List.filled(catalog.first_arrival, u64(0))
+  finished = run(catalog, tables, visits, packs => {
+    for index, pack in packs { pack.note_landings(index * width, edit landed) }
+  })
+
+  gave_up = masks.bitmask_x64(at => at < visits.size and usable_time(finished, at) is none)
+  is_real = masks.bitmask_x64(at => at < visits.size)
+  landed.map(mask => (mask | gave_up) & is_real)
+}
+
+// Once every awaited file has started, nothing that lands can change the outcome.
+simd fn Pack.note_landings(self, first_visit: Size, edit landed: [u64]) {
+  var rest = u64(masks.bitmask_x16(k => (@has_landed[k] != 0) & (@awaited[k] > 0.0)))
+  while rest != 0 {
+    k = masks.first_set_bit(rest)
+    landed[@place[k] - @table[k]] |= u64(1) << (first_visit + k)
+    rest = masks.clear_first_set_bit(rest)
+  }
 }

@@ -1,17 +1,19 @@
 // Finds the changes that help the slowest tenth of visits most, one after another.
-import parallel
 import ./audience { Visitor }
 import ./change { Change }
 import ./draft { Draft }
-import ./lanes
 import ./loader { Loader, VisitId }
 import ./page { Page, Plan }
+import ./screen { Prospect, Screen }
 import ./slowest { is_spared }
 import ./units { PositiveAmount, Tick }
 
 // A change to one file is easier to understand and to ship, so a change to several has to gain this
 // many times as much.
 const group_premium = 4
+
+// How many changes are judged before the others.
+const favorites = 8
 
 pub data Study {
   page: Page,
@@ -52,39 +54,6 @@ fn Advice.allows(self, trial: Trial) -> Bool {
   is_spared(@today.times, trial.times) and slowest.keeps_ranks(@outcome().times, trial.times)
 }
 
-// The most that a change could take off the slowest tenth's total time.
-type Prospect { change: Change, ceiling: Int }
-
-// Tries each change on just the slowest tenth, for a tenth of the work. Afterward the slowest tenth
-// is either those visits or slower ones, so a change can't gain more than it does here.
-fn screen(loader: Loader, current: Trial, changes: [Change]) -> List<Prospect> {
-  slow_visits = slowest.tenth(current.times)
-  visits = slow_visits.map(visit => VisitId(visit))
-  times = slow_visits.map(visit => current.times[visit])
-  ceilings =
-    parallel.map(changes, change => ceiling(loader, change.applied_to(current.plan), visits, times))
-
-  var prospects = List<Prospect>()
-  for index, change in changes {
-    if ceilings[index] is some(most) { prospects.push(Prospect { change, ceiling: most }) }
-  }
-
-  prospects.sort_by_int(prospect => -prospect.ceiling)
-  prospects
-}
-
-// Returns what a plan takes off the slow visitors' times, which come slowest first. Returns none if
-// the plan is sure to raise one of the top ranks. Most plans do, and one batch of lanes shows it.
-fn ceiling(loader: Loader, plan: Plan, visits: [VisitId], times: [Tick]) -> Int? {
-  first_batch = loader.times(plan, visits.first_items(lanes.width))
-  for rank, time in first_batch.sorted_by(each => -each) {
-    if time > times[rank] { return none }
-  }
-
-  others = loader.times(plan, visits[first_batch.size..])
-  times.sum() - first_batch.sum() - others.sum()
-}
-
 // What the search for one step starts from.
 type Search {
   loader: read Loader,
@@ -107,20 +76,6 @@ fn Search.gain(self, proposal: Proposal) -> Int {
   @current.total_time() - proposal.draft.total_time()
 }
 
-// Returns the harmless change that gains most, if any gains at least `least_gain`.
-fn Search.best(self, changes: [Change], least_gain: Int) -> Proposal? {
-  likely = @current.top_visits()
-  var best: Proposal? = none, gain_needed = least_gain
-  for prospect in screen(@loader, @advice.outcome(), changes) {
-    if prospect.ceiling < gain_needed { break }
-    proposal = @propose(prospect.change, likely, @current.total_time() - gain_needed) else continue
-    gain_needed = @gain(proposal) + 1
-    best = proposal
-  }
-
-  best
-}
-
 // Leaves out each file of a group that the change does as well without.
 fn Search.trimmed(self, take proposal: Proposal) -> Proposal {
   var likely = proposal.draft.top_visits()
@@ -134,11 +89,63 @@ fn Search.trimmed(self, take proposal: Proposal) -> Proposal {
   proposal
 }
 
+// The best change so far for one step. Changes are numbered, with those to one file first.
+type Contest { first_group: Size, leader: (Merit, Proposal)? = none }
+
+// The greatest wins. Of two that gain the same, that's the one that does more for those who are
+// slow now.
+type Merit { score: Int, is_group: Bool, ceiling: Int, seniority: Int }
+
+Merit is Ordered
+
+fn Contest.merit(self, prospect: Prospect, gain: Int) -> Merit {
+  Merit {
+    score: gain * @factor(prospect.id),
+    is_group: prospect.id >= @first_group,
+    ceiling: prospect.gain,
+    seniority: -prospect.id,
+  }
+}
+
+fn Contest.factor(self, id: Size) -> Int {
+  if id < @first_group { group_premium } else { 1 }
+}
+
+fn Contest.would_lead(self, merit: Merit) -> Bool {
+  if @leader is some((best, _)) { merit > best } else { true }
+}
+
+// Screens these prospects to the end, and tries the ones that could still take the lead.
+fn Search.judge(self, edit contest: Contest, screen: Screen, take prospects: List<Prospect>) {
+  score = if contest.leader is some((best, _)) { best.score } else { 0 }
+  screen.finish(edit prospects, id => max(@least_gain, score.ceil_div(contest.factor(id))))
+  prospects.sort_by(prospect => contest.merit(prospect, prospect.gain))
+
+  likely = @current.top_visits()
+  for prospect in reverse prospects {
+    if not contest.would_lead(contest.merit(prospect, prospect.gain)) { break }
+    proposal = @propose(prospect.change, likely, @current.total_time() - @least_gain) else continue
+    merit = contest.merit(prospect, @gain(proposal))
+    if contest.would_lead(merit) { contest.leader = (merit, proposal) }
+  }
+}
+
+// Returns the harmless change that gains most, if any gains enough.
 fn Search.next(self) -> Proposal? {
-  single = @best(change.of_one_file(@current.plan), @least_gain)
-  group_gain = if single is some(found) { group_premium * @gain(found) } else { @least_gain }
-  group = @best(change.of_groups(@loader.page, @current.plan), group_gain) else return single
-  @trimmed(group)
+  var changes = change.of_one_file(@current.plan)
+  var contest = Contest { first_group: changes.size }
+  changes.append(change.of_groups(@loader.page, @current.plan))
+  screen = Screen(@loader, @current.plan, @advice.outcome().times, @advice.today.times)
+
+  // The most promising go first, so that the rest have a high mark to beat.
+  var prospects = screen.begin(changes)
+  prospects.sort_by_int(prospect => -prospect.gain * contest.factor(prospect.id))
+  others = prospects.split_off(min(favorites, prospects.size))
+  @judge(edit contest, screen, prospects)
+  @judge(edit contest, screen, others)
+
+  (merit, winner) = try contest.leader
+  if merit.is_group { @trimmed(winner) } else { winner }
 }
 
 // This ends because each step lowers the slowest tenth's total time.

@@ -3,6 +3,7 @@ import ./change { Hint }
 import ./plain
 import ./samples { page_of, steady }
 import ./timeline { usable_at }
+import ./lanes
 
 const index = "index,document,1000,5,,yes,,"
 

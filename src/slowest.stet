@@ -1,5 +1,6 @@
 // The slowest tenth of visits, and the rule that protects it. A list of times has one for each
 // visitor, always in the same order.
+import sorted/numbers
 import ./units { Tick }
 
 // A time is in the slowest tenth if fewer than a tenth of the visits took longer. So visits that
@@ -62,7 +63,7 @@ pub fn keeps_ranks(before: [Tick], after: [Tick]) -> Bool {
   require before.size == after.size
   claim result == no_rank_rises(before, after)
 
-  (was, now) = (before.sorted(), after.sorted())
+  (was, now) = (in_order(before), in_order(after))
   for rank in 0..now.size {
     if 10 * (rank + 1) >= 9 * now.size and now[rank] > was[rank] { return false }
   }
@@ -70,12 +71,36 @@ pub fn keeps_ranks(before: [Tick], after: [Tick]) -> Bool {
   true
 }
 
+// The least time that's in the slowest tenth.
+pub fn least_slow(times: [Tick]) -> Tick {
+  require not times.is_empty()
+
+  in_order(times)[times.size - times.size.ceil_div(10)]
+}
+
 // Returns a tenth of the visits, rounded up, slowest first. Ties go to the earlier visitor.
 pub fn tenth(times: [Tick]) -> List<Size> {
-  var visits = List.filled_by(times.size, visit => Size(visit))
+  if times.is_empty() { return [] }
+  least = least_slow(times)
+  var visits = List<Size>()
+  for visit, time in times {
+    if time >= least { visits.push(visit) }
+  }
+
   visits.sort_by_int(visit => -times[visit])
   visits.truncate(times.size.ceil_div(10))
   visits
 }
 
-pub fn total_time(times: [Tick]) -> Int { tenth(times).sum(visit => times[visit]) }
+pub fn total_time(times: [Tick]) -> Int {
+  in_order(times).last_items(times.size.ceil_div(10)).sum()
+}
+
+// This is several times as fast as `sorted`.
+pub fn in_order(times: [Tick]) -> List<Tick> {
+  claim result == times.sorted()
+
+  var ordered = copy times
+  numbers.sort_ints(edit ordered)
+  ordered
+}

@@ -1,0 +1,179 @@
+// Tries changes on just the slowest tenth, slowest first, and drops each as soon as it's sure to
+// lose.
+//
+// After a change, the slowest tenth is either these visits or slower ones. So it can't gain more
+// than it does here.
+import masks
+import parallel
+import sorted/numbers
+import ./bounds
+import ./change { Change }
+import ./loader { Loader, Run, VisitId }
+import ./packs { batch_size }
+import ./page { Plan }
+import ./slowest
+import ./units { Tick }
+
+// Most changes hurt the very slowest visit, and most of the rest one of the next few. So at first
+// changes share a batch of lanes, and each gets this many visits at a time.
+const first_shares = [1, 2, 4, 8, 16, 32]
+
+type SlowVisit {
+  visit: VisitId,
+  time: Tick,
+  most_gain: Int,  // Under any plan.
+  limit: Tick?,    // Today's time, if the visit is in today's slowest tenth.
+}
+
+pub type Screen {
+  loader: read Loader,
+  plan: read Plan,
+  slow: List<SlowVisit>,      // By rank, which starts at the slowest.
+  exposure: List<List<u64>>,  // For each batch of ranks.
+}
+
+// `times` are everyone's under `plan`.
+pub fn Screen.new(loader: Loader, plan: Plan, times: [Tick], today: [Tick]) -> Screen {
+  visits = slowest.tenth(times).map(visit => VisitId(visit))
+  (soonest, least_slow_today) = (bounds.soonest(loader.page), slowest.least_slow(today))
+  Screen {
+    loader,
+    plan,
+    slow: visits.map(visit => SlowVisit {
+      visit,
+      time: times[visit],
+      most_gain: times[visit] - soonest.for_visitor(loader.visitors[visit]),
+      limit: if today[visit] >= least_slow_today { today[visit] } else { none },
+    }),
+    exposure: parallel.filled_by(visits.size.ceil_div(batch_size), batch => {
+      loader.exposure(plan, visits.chunk_up_to(batch, batch_size))
+    }),
+  }
+}
+
+// A change, and how it has done so far. Visits that it can't affect are left out.
+pub type Prospect {
+  pub readonly id: Size,  // Its position among the changes.
+  pub readonly change: Change,
+  pub readonly gain: Int = 0,
+  untried: List<u64>,  // A mask for each batch of ranks.
+  before: List<u32> = [],
+  after: List<u32> = [],  // In any order.
+  has_lost: Bool = false,
+}
+
+fn Screen.prospect(self, id: Size, change: Change) -> Prospect {
+  // Every visit is exposed to the document, and an early fetch can reach them all too.
+  files = if change.hint.is_early is none { change.files[..] } else { only_document[..] }
+  untried = @exposure.map(by_file => {
+    var mask: u64 = 0
+    for file in files { mask |= by_file[file] }
+    mask
+  })
+
+  Prospect { id, change, untried, has_lost: untried.all(mask => mask == 0) }
+}
+
+const only_document = [page.document]
+
+// Takes the slowest visits that haven't been tried.
+fn Prospect.next_ranks(edit self, most: Size) -> List<Size> {
+  var ranks = List<Size>()
+  for batch, edit mask in @untried {
+    while mask != 0 {
+      if ranks.size == most { return ranks }
+      ranks.push(batch * batch_size + masks.first_set_bit(mask))
+      mask = masks.clear_first_set_bit(mask)
+    }
+  }
+
+  ranks
+}
+
+// Tries each prospect on `share` more visits.
+fn Screen.advance(self, edit prospects: [Prospect], share: Size) {
+  var ranks = List<List<Size>>()
+  for edit prospect in prospects { ranks.push(prospect.next_ranks(share)) }
+  visits = ranks.map(its_ranks => its_ranks.map(rank => @slow[rank].visit))
+  plans = prospects.map(prospect => prospect.change.applied_to(copy @plan))
+  times =
+    @loader.times_of(List.filled_by(plans.size, at => Run { plan: plans[at], visits: visits[at] }))
+
+  var first = 0
+  for at, edit prospect in prospects {
+    @record(edit prospect, ranks[at], times[first..])
+    first += ranks[at].size
+  }
+}
+
+fn Screen.record(self, edit prospect: Prospect, ranks: [Size], times: [Tick]) {
+  var is_any_slower = false
+  for at, rank in ranks {
+    (slow, time) = (@slow[rank], times[at])
+    prospect.gain += slow.time - time
+    prospect.before.push(u32(slow.time))
+    prospect.after.push(u32(time))
+    if time > slow.time { is_any_slower = true }
+    if slow.limit is some(limit) and time > limit { prospect.has_lost = true }
+  }
+
+  if is_any_slower and prospect.raises_a_rank() { prospect.has_lost = true }
+}
+
+// The untried visits were all quicker than the tried ones, so they can't make up for a rise here.
+fn Prospect.raises_a_rank(edit self) -> Bool {
+  numbers.sort_u32s(edit @after)
+  for rank, time in @before {
+    if @after[@after.size - 1 - rank] > time { return true }
+  }
+
+  false
+}
+
+// Returns the changes that get through the first few visits.
+pub fn Screen.begin(self, changes: [Change]) -> List<Prospect> {
+  var prospects = List.filled_by(changes.size, id => @prospect(id, changes[id]))
+  prospects.retain(prospect => not prospect.has_lost)
+  for share in first_shares {
+    prospects.parallel_chunks(
+      batch_size / share,
+      (_, edit sharers) => @advance(edit sharers, share),
+    )
+    prospects.retain(prospect => not prospect.has_lost)
+  }
+
+  prospects
+}
+
+// Keeps the prospects that get through all the visits, and gain at least what their ids need to.
+pub fn Screen.finish(self, edit prospects: List<Prospect>, gain_needed: pure fn(Size) -> Int) {
+  prospects.parallel_chunks(1, (_, edit alone) => {
+    needed = gain_needed(alone[0].id)
+    while not alone[0].has_lost {
+      if not @could_gain(alone[0], needed) {
+        alone[0].has_lost = true
+      } else if alone[0].untried.any(mask => mask != 0) {
+        @advance(edit alone, batch_size)
+      } else {
+        break
+      }
+    }
+
+    (alone[0].before, alone[0].after) = ([], [])
+  })
+
+  prospects.retain(prospect => not prospect.has_lost)
+}
+
+fn Screen.could_gain(self, prospect: Prospect, needed: Int) -> Bool {
+  var most = prospect.gain
+  for batch, mask in prospect.untried {
+    var rest = mask
+    while rest != 0 and most < needed {
+      most += @slow[batch * batch_size + masks.first_set_bit(rest)].most_gain
+      rest = masks.clear_first_set_bit(rest)
+    }
+  }
+
+  most >= needed
+}
