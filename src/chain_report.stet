@@ -3,42 +3,43 @@ part of report
 
 const chains_shown = 2
 
-type SlowVisit { visitor: Visitor, timeline: Timeline, chain: List<Wait> }
-
-// Returns the slowest tenth, slowest first.
-fn slow_visits(study: Study, trial: Trial) -> List<SlowVisit> {
-  visitors = slowest.tenth(trial.times).map(visit => study.visitors[visit])
-  var visits = List<SlowVisit>()
-  for index, timeline in lanes.timelines(study.page, trial.plan, visitors) {
-    visits.push(SlowVisit {
-      visitor: visitors[index],
-      chain: waits.chain(study.page, timeline),
-      timeline,
-    })
-  }
-
-  visits
+// What the report needs to know of every slow visit's chain.
+type ChainSummary {
+  route: List<FileId>,  // The files that it goes through.
+  ticks: List<Int>,     // By cause.
 }
 
-// The files that a visit's chain goes through.
-fn SlowVisit.route(self) -> List<FileId> {
-  var files = @chain.map(wait => wait.file)
-  files.dedup()
-  files
+fn ChainSummary.of(chain: [Wait]) -> ChainSummary {
+  var summary = ChainSummary { route: [], ticks: List.filled(Cause.all.size, 0) }
+  for wait in chain {
+    if summary.route.last() != wait.file { summary.route.push(wait.file) }
+    summary.ticks[Int(wait.cause)] += wait.ticks()
+  }
+
+  summary
+}
+
+fn summarize_chains(page: Page, plan: Plan, visitors: [Visitor]) -> List<ChainSummary> {
+  batches = parallel.map(visitors.chunks(lanes.width).list(), batch => {
+    lanes.map_timelines(page, plan, batch, timeline => ChainSummary.of(waits.chain(page, timeline)))
+  })
+
+  batches.flatten()
 }
 
 fn chains(study: Study, trial: Trial, when: Str) -> Text {
-  visits = slow_visits(study, trial)
+  visitors = slowest.tenth(trial.times).map(visit => study.visitors[visit])
+  visits = summarize_chains(study.page, trial.plan, visitors)
   var text = "What the slowest tenth waits for {when}, on average\n" + average_waits(visits)
 
   var by_route = Map<List<FileId>, List<Size>>()
-  for index, visit in visits { by_route.get_or_insert(visit.route(), []).push(index) }
+  for index, visit in visits { by_route.get_or_insert(visit.route, []).push(index) }
   commonest = by_route.values().sorted_by(group => -group.size)
   for group in commonest.first_items(chains_shown) {
     text.add(
       "\n  The chain behind {group.size.with_commas()} of the {counted(visits.size, "slowest visit")}, "
     )
-    text.add(chain_table(study.page, visits[group[group.size / 2]]))
+    text.add(chain_table(study.page, trial.plan, visitors[group[group.size / 2]]))
   }
 
   text
@@ -51,33 +52,29 @@ table cause_title(cause: Cause) -> Str {
   :processing => "processing"
 }
 
-fn average_waits(visits: [SlowVisit]) -> Text {
+fn average_waits(visits: [ChainSummary]) -> Text {
   var rows = List<List<Text>>()
   for cause in Cause.all {
-    total = visits.sum(visit => visit.chain.sum(wait => if wait.cause == cause {
-      wait.ticks()
-    } else {
-      0
-    }))
-
+    total = visits.sum(visit => visit.ticks[Int(cause)])
     rows.push([cause_title(cause), (total / visits.size).with_commas()])
   }
 
   indented_table(rows, [:left, :right])
 }
 
-fn chain_table(page: Page, visit: SlowVisit) -> Text {
+fn chain_table(page: Page, plan: Plan, visitor: Visitor) -> Text {
+  timeline = lanes.timelines(page, plan, [visitor])[0]
   var rows: List<List<Text>> = [["from", "for", "file", "wait"]]
-  for wait in visit.chain {
+  for wait in waits.chain(page, timeline) {
     rows.push([
       wait.from.with_commas(),
       wait.ticks().with_commas(),
       page.files[wait.file].name,
-      describe_wait(page, visit.timeline, wait),
+      describe_wait(page, timeline, wait),
     ])
   }
 
-  "as in this one\n  ({describe_visitor(visit.visitor)}, usable at {usable_at(page, visit.timeline).with_commas()})\n"
+  "as in this one\n  ({describe_visitor(visitor)}, usable at {usable_at(page, timeline).with_commas()})\n"
     + indented_table(rows, [:right, :right])
 }
 

@@ -1,11 +1,12 @@
 // The text that the command prints.
 part chain_report
 
+import parallel
 import unicode
 import ./audience { Visitor }
 import ./change { Change }
 import ./lanes
-import ./page { FileId, Page }
+import ./page { FileId, Page, Plan }
 import ./search { Advice, Study, Trial }
 import ./slowest
 import ./timeline { Timeline, usable_at }
@@ -49,10 +50,10 @@ fn labeled_trials(advice: Advice) -> List<(Text, Trial)> {
 
 // The least time that at least this share of the visits are within.
 fn percentile(times: [Tick], percent: Int) -> Tick {
-  times.sorted()[max((times.size * percent).ceil_div(100), 1) - 1]
+  slowest.in_order(times)[max((times.size * percent).ceil_div(100), 1) - 1]
 }
 
-fn slow_average(times: [Tick]) -> Tick { slowest.total_time(times) / slowest.tenth(times).size }
+fn slow_average(times: [Tick]) -> Tick { slowest.total_time(times) / times.size.ceil_div(10) }
 
 table Column | title: Str | percent: Int {
   fastest    | "fastest"  | 0
@@ -91,8 +92,11 @@ fn buckets_between(shortest: Tick, longest: Tick) -> List<(Tick, Tick)> {
 const longest_bar = 24
 
 fn histogram(advice: Advice) -> Text {
-  all_times = advice.today.times + advice.outcome().times
-  buckets = buckets_between(percentile(all_times, 0), percentile(all_times, 100))
+  (today, changed) = (advice.today.times[..], advice.outcome().times[..])
+  buckets = buckets_between(
+    min(percentile(today, 0), percentile(changed, 0)),
+    max(percentile(today, 100), percentile(changed, 100)),
+  )
   var header: List<Text> = ["from", "to"], counts = List<List<Int>>()
   for (label, trial) in labeled_trials(advice) {
     header.append([label, ""])
