@@ -57,29 +57,41 @@ pub simd fn Queue.settle(edit self) {
   for turn in 0..turns { least_aside = lesser(least_aside, @set_aside[turn]) }
   if @back.is_empty() and is_empty(least_aside) { return }
 
-  // Carry the 16 new keys along the back. Each block keeps the least 8 and passes on the rest.
-  var low = copy @front, high = copy @set_aside
+  var low = empty_block, high = empty_block, least = empty_block
+  assign(edit low, @front)
+  assign(edit high, @set_aside)
   sort(edit high)
   merge(edit low, edit high)
+
+  // Carry those 16 keys along the back. Each block gives up the least 8, and passes on the rest.
   count = @back.size
-  for index in 0..count {
-    var least = copy @back[index]
+  if count == 0 {
+    assign(edit @front, low)
+  } else {
+    assign(edit least, @back[0])
     merge(edit least, edit low)
-    @put(index, least)
+    assign(edit @front, least)
     merge(edit low, edit high)
+    for index in 1..count {
+      assign(edit least, @back[index])
+      merge(edit least, edit low)
+      assign(edit @back[index - 1], least)
+      merge(edit low, edit high)
+    }
+
+    assign(edit @back[count - 1], low)
+    if is_empty(low[0]) { @back.truncate(count - 1) }
   }
 
-  @put(count, low)
   if not is_empty(high[0]) {
-    @back.push(high)
-  } else if count > 0 and is_empty(low[0]) {
-    @back.truncate(count - 1)
+    assign(edit @set_aside, high)
+    @back.push(@set_aside)
   }
 }
 
-// The front is block 0.
-inline fn Queue.put(edit self, index: Size, block: Block) {
-  if index == 0 { @front = block } else { @back[index - 1] = block }
+// A block that's only ever copied by rows can stay in registers.
+inline fn assign(edit to: Block, from: Block) {
+  for place in 0..turns { to[place] = from[place] }
 }
 
 inline fn is_empty(keys: Keys) -> Bool { masks.bitmask_x16(k => keys[k] != no_key) == 0 }

@@ -70,12 +70,20 @@ type Pack {
   next_arrival: Counts = zeros,
   next_done: Counts = zeros,
   ticks: Counts = zeros,
-  started: Keys = blank,  // A job, or 0.
   has_landed: Keys = blank,
   place: Keys = blank,
   link: Keys = blank,
   payload: Keys = blank,
-  queued: Keys = blank,  // A job, or `no_key`.
+
+  // The payload of a file that did this in the turn, or 0.
+  started: Keys = blank,
+  arrived: Keys = blank,
+  began_decoding: Keys = blank,
+
+  // What the turn adds to each queue, or `no_key`.
+  requested: Keys = blank,
+  following: Keys = blank,
+  queued: Keys = blank,
 
   landings: Queue = Queue(),  // A tick and a place, for each wave that's in flight.
   arrivals: Queue = Queue(),  // A round and a place, for each wave that's downloading.
@@ -125,9 +133,8 @@ inline fn Pack.look_ahead(edit self, format: Format) {
 
 // Moves each lane to its next event, which may be in the same tick, and starts a job that's due
 // before then. If there is one, it stops no later than the wave of that or the next job could land.
-inline fn Pack.advance(edit self, format: Format, turn: Turn) {
+inline fn Pack.advance(edit self, format: Format) {
   (landing, arrival, job) = (@landings.least(), @arrivals.least(), @jobs.least())
-  var requested = blank
   for k in 0..width {
     next_landing = count_in(landing[k], format)
     next = sooner(@next_arrival[k], sooner(next_landing, @now[k] + @longest_jump[k]))
@@ -136,7 +143,7 @@ inline fn Pack.advance(edit self, format: Format, turn: Turn) {
     wave = to_key(first_byte, format) | (job[k] >> format.wave_shift)
     @started[k] = if starts { job[k] } else { 0 }
     @next_start[k] = if starts { @next_done[k] } else { @next_start[k] }
-    requested[k] = if @started[k] & events.has_wave != 0 { wave } else { no_key }
+    @requested[k] = if @started[k] & events.has_wave != 0 { wave } else { no_key }
 
     now = if starts { sooner(first_byte, next) } else { next }
     arrived = if now == @next_arrival[k] { arrival[k] } else { no_key }
@@ -146,8 +153,6 @@ inline fn Pack.advance(edit self, format: Format, turn: Turn) {
     @ticks[k] = now - @now[k]
     @now[k] = now
   }
-
-  @landings.pop_and_push(turn, @has_landed, requested)
 }
 
 // Deals all the rounds of the ticks that have just passed.
@@ -186,7 +191,6 @@ inline fn Pack.add_tails(edit self, format: Format, files: Keys, from: Counts) {
 
 inline fn Pack.apply_event(edit self, format: Format, turn: Turn) {
   (arrival, second_job) = (@arrivals.least(), @jobs.second(turn))
-  var following = blank, arrived = blank, decoded = blank
   for k in 0..width {
     // A job mustn't overtake one that was due to start before it came, so it waits for a later
     // turn.
@@ -195,21 +199,18 @@ inline fn Pack.apply_event(edit self, format: Format, turn: Turn) {
 
     has_landed = @has_landed[k] != 0
     round = if has_landed { to_key(@round[k], format) } else { arrival[k] & ~format.place_mask }
-    following[k] = if is_put_off { no_key } else { round.saturating_add(@link[k]) }
-    arrived[k] = if is_put_off | has_landed { 0 } else { @payload[k] }
-    freed = freed_bits[Int(arrived[k] & events.priority_mask)]
+    @following[k] = if is_put_off { no_key } else { round.saturating_add(@link[k]) }
+    @arrived[k] = if is_put_off | has_landed { 0 } else { @payload[k] }
+    freed = freed_bits[Int(@arrived[k] & events.priority_mask)]
     @round_bits[k] += if has_landed { to_count(@payload[k]) } else { -freed }
 
     // The main thread is shut until the document comes, since that leads to every other file.
-    wave = arrived[k] >> format.wave_shift
+    wave = @arrived[k] >> format.wave_shift
     start = if wave != 0 { later(@now[k], @next_start[k]) } else { @next_start[k] }
     @next_start[k] = if wave == events.first_revealed_wave { @now[k] } else { start }
-    @queued[k] = if wave != 0 { arrived[k] } else { no_key }
-    decoded[k] = if wave != 0 { 0 } else { arrived[k] }
+    @queued[k] = if wave != 0 { @arrived[k] } else { no_key }
+    @began_decoding[k] = if wave != 0 { 0 } else { @arrived[k] }
   }
-
-  @arrivals.pop_and_push(turn, arrived, following)
-  @add_tails(format, decoded, @now)
 }
 
 // Turns away a job that comes twice, the first time. `seen` has a bit for each wave.
@@ -238,6 +239,7 @@ inline fn Pack.await_twin(edit self, format: Format, edit seen: [Keys]) {
   }
 }
 
+// The parts are grouped and ordered by timing, so that slow divisions overlap other work.
 simd fn take_turn(
   edit packs: [Pack],
   edit seen: [Keys],
@@ -245,26 +247,38 @@ simd fn take_turn(
   tables: Tables,
   turn: Turn,
 ) {
-  for edit pack in packs { pack.advance(format, turn) }
+  for edit pack in packs { pack.advance(format) }
   for edit pack in packs {
     pack.deal_rounds(format)
-    pack.add_tails(format, pack.started, pack.next_done)
+    pack.landings.pop_and_push(turn, pack.has_landed, pack.requested)
     pack.read_event(tables.events)
   }
 
-  for edit pack in packs { pack.apply_event(format, turn) }
+  for edit pack in packs {
+    pack.add_tails(format, pack.started, pack.next_done)
+    pack.apply_event(format, turn)
+  }
+
   words = seen.size / packs.size
-  for index, edit pack in packs {
-    if words > 0 { pack.await_twin(format, edit seen.chunk(index, words)) }
+  if words > 0 {
+    for index, edit pack in packs { pack.await_twin(format, edit seen.chunk(index, words)) }
+  }
+
+  for edit pack in packs {
+    pack.add_tails(format, pack.began_decoding, pack.now)
+    pack.arrivals.pop_and_push(turn, pack.arrived, pack.following)
     pack.jobs.pop_and_push(turn, pack.started, pack.queued)
-    if turn == turns - 1 {
+  }
+
+  if turn == turns - 1 {
+    for edit pack in packs {
       pack.landings.settle()
       pack.arrivals.settle()
       pack.jobs.settle()
     }
-
-    pack.look_ahead(format)
   }
+
+  for edit pack in packs { pack.look_ahead(format) }
 }
 
 // Says whether all of a lane's numbers so far have fitted. None of them falls back once it's too
