@@ -34,37 +34,39 @@ pub fn Draft.total_time(self) -> Int { @tenth().sum() }
 
 fn Draft.cutoff(self) -> Tick { @top_times[@top_times.size - 1] }
 
-// The visits that are likely to be slowest under a similar plan too.
-pub fn Draft.top_visits(self) -> List<VisitId> {
+// The visits to load first, because they're slow under a similar plan.
+pub type Suspects { slowest: List<VisitId>, runners_up: List<VisitId> }
+
+pub fn Draft.suspects(self, loader: Loader) -> Suspects {
   cutoff = @cutoff()
-  visits_where(@times.size, visit => @times[visit] >= cutoff)
+  slow = loader.visits_where(visit => 10 * @times[visit] >= 9 * cutoff)
+  Suspects {
+    slowest: slow.filter(visit => @times[visit] >= cutoff),
+    runners_up: slow.filter(visit => @times[visit] < cutoff),
+  }
 }
 
-inline fn visits_where(count: Size, test: fn(Size) -> Bool) -> List<VisitId> {
-  var visits = List.filled(count, VisitId(0)), found = 0
-  for visit in 0..count {
-    visits[found] = VisitId(visit)
-    found += Int(test(visit))
+// Returns none as soon as `is_hopeless` says so. That's first asked of drafts that lack some of the
+// slow visits, and whose top times can still rise.
+pub fn Draft.of(
+  loader: Loader,
+  take plan: Plan,
+  suspects: Suspects,
+  is_hopeless: fn(Draft) -> Bool,
+) -> Draft? {
+  var draft = Draft { plan, times: List.filled(loader.visitors.size, not_loaded), top_times: [] }
+  for visits in [suspects.slowest[..], suspects.runners_up[..]] {
+    draft.load(loader, visits)
+    if is_hopeless(draft) { return none }
   }
 
-  visits.truncate(found)
-  visits
-}
-
-// Returns none if the slowest tenth's total time is over `most_total`. The visits in `likely`,
-// which are another draft's `top_visits`, are usually enough to show that.
-pub fn Draft.of(loader: Loader, take plan: Plan, likely: [VisitId], most_total: Int) -> Draft? {
-  var draft = Draft { plan, times: List.filled(loader.visitors.size, not_loaded), top_times: [] }
-  draft.load(loader, likely)
-  if draft.total_time() > most_total { return none }
-
   (latest, cutoff) = (bounds.latest(loader.page, draft.plan), draft.cutoff())
-  contenders = visits_where(draft.times.size, visit => {
+  contenders = loader.visits_where(visit => {
     (draft.times[visit] == not_loaded) & (latest.for_visitor(loader.visitors[visit]) >= cutoff)
   })
 
   draft.load(loader, contenders)
-  if draft.total_time() > most_total { none } else { draft }
+  if is_hopeless(draft) { none } else { draft }
 }
 
 fn Draft.load(edit self, loader: Loader, visits: [VisitId]) {
@@ -77,23 +79,26 @@ fn Draft.load(edit self, loader: Loader, visits: [VisitId]) {
   @top_times = slowest_first(@top_times, top_count(@times.size))
 }
 
-// Says whether nobody in the slowest tenth is slower than today, and no rank has risen since
-// `before`.
-pub fn Draft.is_harmless(self, today: [Tick], before: Draft) -> Bool {
+pub fn Draft.raises_a_rank(self, before: Draft) -> Bool {
   for rank, time in @top_times {
-    if time > before.top_times[rank] { return false }
+    if time > before.top_times[rank] { return true }
   }
 
+  false
+}
+
+// Says whether anyone in the slowest tenth is slower than today.
+pub fn Draft.delays_a_slow_visit(self, today: [Tick]) -> Bool {
   least_slow = @tenth()[@tenth().size - 1]
   for visit, time in @times {
-    if (time >= least_slow) & (time > today[visit]) { return false }
+    if (time >= least_slow) & (time > today[visit]) { return true }
   }
 
-  true
+  false
 }
 
 // Loads the rest of the visits, and returns everyone's time.
 pub fn Draft.complete(edit self, loader: Loader) -> List<Tick> {
-  @load(loader, visits_where(@times.size, visit => @times[visit] == not_loaded))
+  @load(loader, loader.visits_where(visit => @times[visit] == not_loaded))
   @times
 }

@@ -16,11 +16,15 @@ test "a draft judges a plan as the times of all its visits would" (seed: Int) {
     plans.map(plan => lanes.usable_times(page, plan, visitors)) else panic("there are three plans")
 
   (loader, last) = (Loader(page, visitors), Draft.of_all(plans[1], before))
-  total = slowest.total_time(after)
-  expect Draft.of(loader, plans[2], last.top_visits(), total - 1) is none
-  var draft = Draft.of(loader, plans[2], last.top_visits(), total) else panic("it's within that")
+  (total, keeps_ranks) = (slowest.total_time(after), slowest.keeps_ranks(before, after))
+  var draft = Draft.of(loader, plans[2], last.suspects(loader), so_far => {
+    so_far.total_time() > total or (keeps_ranks and so_far.raises_a_rank(last))
+  }) else panic("an unfinished draft looks no worse than the plan is")
+
   expect draft.total_time() == total
-  expect draft.is_harmless(today, last)
-    == (slowest.is_spared(today, after) and slowest.keeps_ranks(before, after))
+  expect draft.raises_a_rank(last) != keeps_ranks
+  expect draft.delays_a_slow_visit(today) != slowest.is_spared(today, after)
+  expect Draft.of(loader, plans[2], last.suspects(loader), so_far => so_far.total_time() >= total)
+    is none
   expect draft.complete(loader) == after
 }

@@ -14,11 +14,27 @@ pub type Loader {
   pub readonly page: read Page,
   pub readonly visitors: [Visitor],
   catalog: Catalog?,
+  by_likeness: List<VisitId>,
 }
 
 // Each visitor has to pass `lanes.can_load`.
 pub fn Loader.new(page: Page, visitors: [Visitor]) -> Loader {
-  Loader { page, visitors, catalog: Catalog.of(page) }
+  // How much a link delivers while a script runs decides the order of a visit's events.
+  var by_likeness = List.filled_by(visitors.size, visit => VisitId(visit))
+  by_likeness.sort_by_int(visit => -visitors[visit].kbps * visitors[visit].slowdown.units)
+  Loader { page, visitors, catalog: Catalog.of(page), by_likeness }
+}
+
+// Visits that go alike come together, so that lanes spend less time waiting for each other.
+pub inline fn Loader.visits_where(self, test: fn(VisitId) -> Bool) -> List<VisitId> {
+  var visits = List.filled(@visitors.size, VisitId(0)), found = 0
+  for visit in @by_likeness {
+    visits[found] = visit
+    found += Int(test(visit))
+  }
+
+  visits.truncate(found)
+  visits
 }
 
 // Returns the time of each of these visits, using all cores.

@@ -1,7 +1,7 @@
 // Finds the changes that help the slowest tenth of visits most, one after another.
 import ./audience { Visitor }
 import ./change { Change }
-import ./draft { Draft }
+import ./draft { Draft, Suspects }
 import ./loader { Loader, VisitId }
 import ./page { Page, Plan }
 import ./screen { Prospect, Screen }
@@ -66,9 +66,12 @@ type Search {
 type Proposal { change: Change, draft: Draft }
 
 // Returns none if the change does harm, or leaves the slowest tenth's total over `most_total`.
-fn Search.propose(self, change: Change, likely: [VisitId], most_total: Int) -> Proposal? {
-  draft = try Draft.of(@loader, change.applied_to(@current.plan), likely, most_total)
-  if draft.is_harmless(@advice.today.times, @current) { Proposal { change, draft } } else { none }
+fn Search.propose(self, change: Change, suspects: Suspects, most_total: Int) -> Proposal? {
+  draft = try Draft.of(@loader, change.applied_to(@current.plan), suspects, so_far => {
+    so_far.total_time() > most_total or so_far.raises_a_rank(@current)
+  })
+
+  if draft.delays_a_slow_visit(@advice.today.times) { none } else { Proposal { change, draft } }
 }
 
 // What a proposal takes off the slowest tenth's total time, beyond the steps so far.
@@ -78,12 +81,12 @@ fn Search.gain(self, proposal: Proposal) -> Int {
 
 // Leaves out each file of a group that the change does as well without.
 fn Search.trimmed(self, take proposal: Proposal) -> Proposal {
-  var likely = proposal.draft.top_visits()
+  var suspects = proposal.draft.suspects(@loader)
   for left_out in copy proposal.change.files {
     files = proposal.change.files.filter(id => id != left_out)
     smaller = Change { files, hint: proposal.change.hint }
-    proposal = @propose(smaller, likely, proposal.draft.total_time()) else continue
-    likely = proposal.draft.top_visits()
+    proposal = @propose(smaller, suspects, proposal.draft.total_time()) else continue
+    suspects = proposal.draft.suspects(@loader)
   }
 
   proposal
@@ -115,16 +118,22 @@ fn Contest.would_lead(self, merit: Merit) -> Bool {
   if @leader is some((best, _)) { merit > best } else { true }
 }
 
+// What a change has to gain to be worth making, and to draw level with the leader.
+fn Search.gain_needed(self, contest: Contest, id: Size) -> Int {
+  score = if contest.leader is some((best, _)) { best.score } else { 0 }
+  max(@least_gain, score.ceil_div(contest.factor(id)))
+}
+
 // Screens these prospects to the end, and tries the ones that could still take the lead.
 fn Search.judge(self, edit contest: Contest, screen: Screen, take prospects: List<Prospect>) {
-  score = if contest.leader is some((best, _)) { best.score } else { 0 }
-  screen.finish(edit prospects, id => max(@least_gain, score.ceil_div(contest.factor(id))))
+  screen.finish(edit prospects, id => @gain_needed(contest, id))
   prospects.sort_by(prospect => contest.merit(prospect, prospect.gain))
 
-  likely = @current.top_visits()
+  suspects = @current.suspects(@loader)
   for prospect in reverse prospects {
     if not contest.would_lead(contest.merit(prospect, prospect.gain)) { break }
-    proposal = @propose(prospect.change, likely, @current.total_time() - @least_gain) else continue
+    most_total = @current.total_time() - @gain_needed(contest, prospect.id)
+    proposal = @propose(prospect.change, suspects, most_total) else continue
     merit = contest.merit(prospect, @gain(proposal))
     if contest.would_lead(merit) { contest.leader = (merit, proposal) }
   }
