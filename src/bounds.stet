@@ -13,9 +13,34 @@ pub fn Bound.for_visitor(self, visitor: Visitor) -> Tick {
     + @extra_ticks
 }
 
-// Under any plan, the link is idle for a round trip, and then has to carry every needed file.
-pub fn soonest(page: Page) -> Bound {
-  bytes = page.files.sum(file => if file.is_needed { file.bytes } else { 0 })
+// The link is idle for a round trip. Then it has to carry every needed file, and the share that
+// goes to other files which are sure to be downloading meanwhile.
+pub fn soonest(page: Page, plan: Plan) -> Bound {
+  require plan.size == page.files.size
+
+  // The rounds that are sure to be dealt after the first byte of the files that each one reveals,
+  // and after that of the early fetches, which never comes later.
+  var rounds_after = List.filled(plan.size, 0), rounds_after_early = 0
+  for id, file in reverse page.files {
+    parent = file.revealed_by else continue
+    if not file.is_needed { continue }
+    rounds = rounds_after[id] + plan[id].priority.rounds_for(file.bytes)
+    rounds_after_early = max(rounds_after_early, rounds)
+    rounds_after[parent] =
+      max(rounds_after[parent], if plan[id].is_early { rounds_after[id] } else { rounds })
+  }
+
+  var bytes = page.files[document].bytes
+  for id, file in page.files {
+    parent = file.revealed_by else continue
+    rounds = if plan[id].is_early { rounds_after_early } else { rounds_after[parent] }
+    bytes += if file.is_needed {
+      file.bytes
+    } else {
+      min(file.bytes, rounds * plan[id].priority.weight)
+    }
+  }
+
   Bound { round_trips: 1, bytes, cost: 0, extra_ticks: 0 }
 }
 
@@ -28,7 +53,7 @@ fn longest_chain(page: Page, plan: Plan) -> Chain {
   for id, file in page.files {
     var chain = if file.revealed_by is some(parent) { chains[parent] } else { Chain {} }
     chain.files += 1
-    chain.rounds += file.bytes.ceil_div(plan[id].priority.weight)
+    chain.rounds += plan[id].priority.rounds_for(file.bytes)
     if not file.kind.uses_main_thread { chain.decoding_cost += file.cost }
     chains.push(chain)
     if file.is_needed {

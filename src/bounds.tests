@@ -10,7 +10,9 @@ test "every visit is within its bounds" (seed: Int) {
   (page, plan) = samples.any_page(edit rng, size)
   for visitor in samples.any_visitors(edit rng, 8) + [Visitor { ..steady, kbps: 7 }] {
     time = usable_at(page, plain.load(page, plan, visitor))
-    expect soonest(page).for_visitor(visitor) <= time <= latest(page, plan).for_visitor(visitor)
+    expect soonest(page, plan).for_visitor(visitor)
+      <= time
+      <= latest(page, plan).for_visitor(visitor)
   }
 }
 
@@ -20,7 +22,7 @@ test "a large file that isn't needed only counts for its share" {
     "app,script,160000,20,index,yes,high,",
     "video,image,9000000,0,index,no,low,",
   ])
-  expect soonest(page).for_visitor(steady) == 1620
+  expect soonest(page, plan).for_visitor(steady) == 1720
   expect lanes.usable_times(page, plan, [steady]) == [1756]
   expect latest(page, plan).for_visitor(steady) == 1766
 }

@@ -131,7 +131,7 @@ fn Catalog.all_downloads(self, tails: [Int]) -> List<Download> {
     cost = if file.kind.uses_main_thread { file.cost } else { 0 }
     job = (waves[id] << @format.wave_shift) | (cost << @format.cost_shift)
     for priority in Priority.all {
-      link = (@rounds(id, priority) << @format.place_bits) | (@first_arrival + id)
+      link = (priority.rounds_for(file.bytes) << @format.place_bits) | (@first_arrival + id)
       downloads.push(Download {
         file: u16(id),
         priority,
@@ -144,10 +144,6 @@ fn Catalog.all_downloads(self, tails: [Int]) -> List<Download> {
 
   downloads.sort_by_int(download => -Int(download.link))
   downloads
-}
-
-fn Catalog.rounds(self, id: FileId, priority: Priority) -> Int {
-  @files[id].bytes.ceil_div(priority.weight)
 }
 
 // The tables of one or more plans, end to end.
@@ -206,7 +202,7 @@ fn Catalog.link_arrivals(self, plan: Plan, edit table: [Event]) {
 fn Tables.delay_until_revealed(edit self, start: Size, catalog: Catalog, plan: Plan, id: FileId) {
   var last = id, last_rounds = 0, above = id
   while is_early(plan, above) {
-    rounds = catalog.rounds(above, plan[above].priority)
+    rounds = plan[above].priority.rounds_for(catalog.files[above].bytes)
     if rounds > last_rounds { (last, last_rounds) = (above, rounds) }
     above = catalog.files[above].revealed_by else panic("only the document isn't revealed")
   }

@@ -47,6 +47,9 @@ pub table Priority | weight: Int {
   high             | 16
 }
 
+// A round offers each download as many bytes as its weight.
+pub fn Priority.rounds_for(self, bytes: Amount) -> Int { bytes.ceil_div(@weight) }
+
 pub data Fetch { priority: Priority = :normal, is_early: Bool = false }
 
 // How each file is fetched, by FileId.

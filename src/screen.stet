@@ -16,13 +16,12 @@ import ./units { Tick }
 
 // Most changes hurt the very slowest visit, and most of the rest one of the next few. So at first
 // changes share a batch of lanes, and each gets this many visits at a time.
-const first_shares = [1, 2, 4, 8, 16, 32]
+const first_shares = [1, 2, 4, 8, 16]
 
 type SlowVisit {
   visit: VisitId,
   time: Tick,
-  most_gain: Int,  // Under any plan.
-  limit: Tick?,    // Today's time, if the visit is in today's slowest tenth.
+  limit: Tick?,  // Today's time, if the visit is in today's slowest tenth.
 }
 
 pub type Screen {
@@ -35,14 +34,13 @@ pub type Screen {
 // `times` are everyone's under `plan`.
 pub fn Screen.new(loader: Loader, plan: Plan, times: [Tick], today: [Tick]) -> Screen {
   visits = slowest.tenth(times).map(visit => VisitId(visit))
-  (soonest, least_slow_today) = (bounds.soonest(loader.page), slowest.least_slow(today))
+  least_slow_today = slowest.least_slow(today)
   Screen {
     loader,
     plan,
     slow: visits.map(visit => SlowVisit {
       visit,
       time: times[visit],
-      most_gain: times[visit] - soonest.for_visitor(loader.visitors[visit]),
       limit: if today[visit] >= least_slow_today { today[visit] } else { none },
     }),
     exposure: parallel.filled_by(visits.size.ceil_div(batch_size), batch => {
@@ -90,11 +88,13 @@ fn Prospect.next_ranks(edit self, most: Size) -> List<Size> {
   ranks
 }
 
+fn Screen.visits_at(self, ranks: [Size]) -> List<VisitId> { ranks.map(rank => @slow[rank].visit) }
+
 // Tries each prospect on `share` more visits.
 fn Screen.advance(self, edit prospects: [Prospect], share: Size) {
   var ranks = List<List<Size>>()
   for edit prospect in prospects { ranks.push(prospect.next_ranks(share)) }
-  visits = ranks.map(its_ranks => its_ranks.map(rank => @slow[rank].visit))
+  visits = ranks.map(its_ranks => @visits_at(its_ranks))
   plans = prospects.map(prospect => prospect.change.applied_to(copy @plan))
   times =
     @loader.times_of(List.filled_by(plans.size, at => Run { plan: plans[at], visits: visits[at] }))
@@ -147,33 +147,27 @@ pub fn Screen.begin(self, changes: [Change]) -> List<Prospect> {
 
 // Keeps the prospects that get through all the visits, and gain at least what their ids need to.
 pub fn Screen.finish(self, edit prospects: List<Prospect>, gain_needed: pure fn(Size) -> Int) {
-  prospects.parallel_chunks(1, (_, edit alone) => {
-    needed = gain_needed(alone[0].id)
-    while not alone[0].has_lost {
-      if not @could_gain(alone[0], needed) {
-        alone[0].has_lost = true
-      } else if alone[0].untried.any(mask => mask != 0) {
-        @advance(edit alone, batch_size)
-      } else {
-        break
-      }
-    }
-
-    (alone[0].before, alone[0].after) = ([], [])
-  })
-
+  prospects.parallel_each(
+    (_, edit prospect) => @finish_one(edit prospect, gain_needed(prospect.id))
+  )
   prospects.retain(prospect => not prospect.has_lost)
 }
 
-fn Screen.could_gain(self, prospect: Prospect, needed: Int) -> Bool {
-  var most = prospect.gain
-  for batch, mask in prospect.untried {
-    var rest = mask
-    while rest != 0 and most < needed {
-      most += @slow[batch * batch_size + masks.first_set_bit(rest)].most_gain
-      rest = masks.clear_first_set_bit(rest)
-    }
+fn Screen.finish_one(self, edit prospect: Prospect, gain_needed: Int) {
+  plan = prospect.change.applied_to(copy @plan)
+  soonest = bounds.soonest(@loader.page, plan)
+  untried = prospect.next_ranks(@slow.size)
+  var possible_gain = @most_gain(soonest, untried)
+  for ranks in untried.chunks(batch_size) {
+    if prospect.has_lost or prospect.gain + possible_gain < gain_needed { break }
+    @record(edit prospect, ranks, @loader.times_of([Run { plan, visits: @visits_at(ranks) }]))
+    possible_gain -= @most_gain(soonest, ranks)
   }
 
-  most >= needed
+  if prospect.gain + possible_gain < gain_needed { prospect.has_lost = true }
+  (prospect.before, prospect.after) = ([], [])
+}
+
+fn Screen.most_gain(self, soonest: bounds.Bound, ranks: [Size]) -> Int {
+  ranks.sum(rank => @slow[rank].time - soonest.for_visitor(@loader.visitors[@slow[rank].visit]))
 }
