@@ -74,7 +74,7 @@ fn chain_table(page: Page, plan: Plan, visitor: Visitor) -> Text {
     ])
   }
 
-  "as in this one\n  ({describe_visitor(visitor)}, usable at {usable_at(page, timeline).with_commas()})\n"
+  "as in this one\n  ({describe_visitor(visitor)}, usable at {Int(usable_at(page, timeline)).with_commas()})\n"
     + indented_table(rows, [:right, :right])
 }
 

@@ -3,43 +3,43 @@ import sorted/numbers
 import ./bounds
 import ./loader { Loader, VisitId }
 import ./page { Plan }
-import ./units { Tick }
+import ./units { LoadTime }
 
 // Every real visit takes at least a tick.
-const not_loaded = 0
+const not_loaded: LoadTime = 0
 
 // A plan, and the times of at least the visits from the 90th percentile up.
 pub type Draft {
   pub readonly plan: Plan,
-  times: List<Tick>,
-  top_times: List<Tick>,  // From the 90th percentile up, slowest first.
+  times: List<LoadTime>,
+  top_times: List<LoadTime>,  // From the 90th percentile up, slowest first.
 }
 
 // This is the slowest tenth, and one more visit if that's exactly a tenth.
 fn top_count(visitors: Size) -> Size { visitors / 10 + 1 }
 
-pub fn Draft.of_all(take plan: Plan, take times: List<Tick>) -> Draft {
+pub fn Draft.of_all(take plan: Plan, take times: List<LoadTime>) -> Draft {
   Draft { plan, top_times: slowest_first(copy times, top_count(times.size)), times }
 }
 
-fn slowest_first(take times: List<Tick>, count: Size) -> List<Tick> {
-  numbers.sort_ints(edit times)
+fn slowest_first(take times: List<LoadTime>, count: Size) -> List<LoadTime> {
+  numbers.sort_u32s(edit times)
   times.last_items(count).reversed()
 }
 
-fn Draft.tenth(self) -> [Tick] { @top_times[..@times.size.ceil_div(10)] }
+fn Draft.tenth(self) -> [LoadTime] { @top_times[..@times.size.ceil_div(10)] }
 
 // The total time of the slowest tenth.
-pub fn Draft.total_time(self) -> Int { @tenth().sum() }
+pub fn Draft.total_time(self) -> Int { @tenth().sum(time => Int(time)) }
 
-fn Draft.cutoff(self) -> Tick { @top_times[@top_times.size - 1] }
+fn Draft.cutoff(self) -> LoadTime { @top_times[@top_times.size - 1] }
 
 // The visits to load first, because they're slow under a similar plan.
 pub type Suspects { slowest: List<VisitId>, runners_up: List<VisitId> }
 
 pub fn Draft.suspects(self, loader: Loader) -> Suspects {
   cutoff = @cutoff()
-  slow = loader.visits_where(visit => 10 * @times[visit] >= 9 * cutoff)
+  slow = loader.visits_where(visit => @times[visit] >= cutoff - cutoff / 10)
   Suspects {
     slowest: slow.filter(visit => @times[visit] >= cutoff),
     runners_up: slow.filter(visit => @times[visit] < cutoff),
@@ -88,7 +88,7 @@ pub fn Draft.raises_a_rank(self, before: Draft) -> Bool {
 }
 
 // Says whether anyone in the slowest tenth is slower than today.
-pub fn Draft.delays_a_slow_visit(self, today: [Tick]) -> Bool {
+pub fn Draft.delays_a_slow_visit(self, today: [LoadTime]) -> Bool {
   least_slow = @tenth()[@tenth().size - 1]
   for visit, time in @times {
     if (time >= least_slow) & (time > today[visit]) { return true }
@@ -98,7 +98,7 @@ pub fn Draft.delays_a_slow_visit(self, today: [Tick]) -> Bool {
 }
 
 // Loads the rest of the visits, and returns everyone's time.
-pub fn Draft.complete(edit self, loader: Loader) -> List<Tick> {
+pub fn Draft.complete(edit self, loader: Loader) -> List<LoadTime> {
   @load(loader, loader.visits_where(visit => @times[visit] == not_loaded))
   @times
 }

@@ -85,7 +85,7 @@ pub fn Catalog.of(page: Page) -> Catalog? {
   revealers = List.filled_by(files.size, id => FileId(id)).filter(id => uses_main_thread[id])
   first_arrival = first_revealed_wave + revealers.size
   tails = tails_of(files)
-  place_bits = max(bits_for([first_arrival + files.size + 2 * revealers.size]), min_place_bits)
+  place_bits = max(bits_for([most_events(files.size, revealers.size)]), min_place_bits)
   (tail_bits, cost_bits) = (bits_for(tails), bits_for(revealers.map(id => Int(files[id].cost))))
   wave_shift = tail_shift + tail_bits + cost_bits
   if place_bits > max_place_bits or wave_shift + bits_for([first_arrival]) > 32 { return none }
@@ -152,7 +152,15 @@ pub type Tables {
   pub readonly has_twins: Bool = false,  // Whether any file `comes_twice`.
 }
 
-pub fn Tables.new() -> Tables { Tables {} }
+// Makes room at once, since a list that grows to this size leaves as much again behind it.
+pub fn Tables.new(catalog: Catalog, plans: Size) -> Tables {
+  var tables = Tables {}
+  tables.events.reserve(plans * most_events(catalog.files.size, catalog.revealers.size))
+  tables
+}
+
+// A file that uses the main thread has a landing, and up to two events to queue it.
+fn most_events(files: Size, revealers: Size) -> Int { first_revealed_wave + files + 3 * revealers }
 
 // Adds a plan's table, and returns where it starts.
 pub fn Tables.add(edit self, catalog: Catalog, plan: Plan) -> u32 {

@@ -5,7 +5,7 @@ fn wave_list(rows: [Str], wave: u32) -> List<Text> {
   (page, plan) = page_of(rows)
   catalog = Catalog.of(page) else panic("the page is an ordinary one")
   format = catalog.format
-  var tables = Tables(), listed = List<Text>(), round = 0
+  var tables = Tables(catalog, 2), listed = List<Text>(), round = 0
   _ = tables.add(catalog, plan)
   start = tables.add(catalog, plan)
   var link = link_of(tables.events[start + wave])

@@ -9,7 +9,7 @@ import masks
 import ./audience { Visitor }
 import ./page { FileId, Page, Plan, Priority, document }
 import ./timeline { Timeline, Timing }
-import ./units { Tick, max_amount }
+import ./units { LoadTime, max_amount }
 
 pub const width = 16
 
@@ -336,12 +336,12 @@ simd fn run(work: Workload, visitors: [Visitor]) -> Stages {
 }
 
 // Returns when the page becomes usable for each visitor. Each has to pass `can_load`.
-pub fn usable_times(page: Page, plan: Plan, visitors: [Visitor]) -> List<Tick> {
+pub fn usable_times(page: Page, plan: Plan, visitors: [Visitor]) -> List<LoadTime> {
   work = Workload(page, plan, :usable)
-  var times = List.filled(visitors.size, 0)
+  var times = List.filled(visitors.size, LoadTime(0))
   times.parallel_chunks(width, (first, edit batch) => {
     usable = run(work, visitors[first..first + batch.size]).last_done(work)
-    for k, edit time in batch { time = usable[k] }
+    for k, edit time in batch { time = LoadTime(usable[k]) }
   })
 
   times

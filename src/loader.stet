@@ -5,7 +5,7 @@ import ./events { Catalog, Tables }
 import ./lanes
 import ./packs { Visit, batch_size }
 import ./page { Page, Plan }
-import ./units { Tick }
+import ./units { LoadTime }
 
 // A visitor's position in the loader's list.
 pub type VisitId = u32
@@ -38,8 +38,8 @@ pub inline fn Loader.visits_where(self, test: fn(VisitId) -> Bool) -> List<Visit
 }
 
 // Returns the time of each of these visits, using all cores.
-pub fn Loader.times(self, plan: Plan, visits: [VisitId]) -> List<Tick> {
-  var times = List.filled(visits.size, 0)
+pub fn Loader.times(self, plan: Plan, visits: [VisitId]) -> List<LoadTime> {
+  var times = List.filled(visits.size, LoadTime(0))
   times.parallel_chunks(batch_size, (first, edit batch) => {
     batch.copy_from(@times_of([Run { plan, visits: visits[first..first + batch.size] }]))
   })
@@ -50,9 +50,9 @@ pub fn Loader.times(self, plan: Plan, visits: [VisitId]) -> List<Tick> {
 pub data Run { plan: read Plan, visits: [VisitId] }
 
 // Returns the times of each run in turn. Together they should have about `batch_size` visits.
-pub fn Loader.times_of(self, runs: [Run]) -> List<Tick> {
+pub fn Loader.times_of(self, runs: [Run]) -> List<LoadTime> {
   found = @quick_times(runs)
-  var times = List<Tick>()
+  var times = List<LoadTime>()
   for run in runs {
     for part in run.visits.chunks(lanes.width) {
       known = found[times.size..times.size + part.size].filter_map(time => time)
@@ -69,9 +69,9 @@ pub fn Loader.times_of(self, runs: [Run]) -> List<Tick> {
   times
 }
 
-fn Loader.quick_times(self, runs: [Run]) -> List<Tick?> {
+fn Loader.quick_times(self, runs: [Run]) -> List<LoadTime?> {
   catalog = @catalog else return List.filled(runs.sum(run => run.visits.size), none)
-  var tables = Tables(), visits = List<Visit>()
+  var tables = Tables(catalog, runs.size), visits = List<Visit>()
   for run in runs {
     table = tables.add(catalog, run.plan)
     for visit in run.visits { visits.push(Visit { visitor: @visitors[visit], table }) }
@@ -87,7 +87,7 @@ pub fn Loader.exposure(self, plan: Plan, visits: [VisitId]) -> List<u64> {
 
   everyone = masks.bitmask_x64(at => at < visits.size)
   catalog = @catalog else return List.filled(plan.size, everyone)
-  var tables = Tables()
+  var tables = Tables(catalog, 1)
   table = tables.add(catalog, plan)
   landed =
     packs.landings(catalog, tables, visits.map(visit => Visit { visitor: @visitors[visit], table }))

@@ -12,7 +12,7 @@ import ./audience { Visitor }
 import ./events { Catalog, Event, Format, Tables }
 import ./lane_queue { Keys, Queue, Turn, no_key, turns }
 import ./lanes { width }
-import ./units { Tick }
+import ./units { LoadTime }
 
 // How many visits it takes to keep a core busy.
 pub const batch_size = 4 * width
@@ -327,13 +327,13 @@ simd fn run(
 }
 
 // Returns when the page becomes usable in each visit, or none where the lane gave up.
-pub fn usable_times(catalog: Catalog, tables: Tables, visits: [Visit]) -> List<Tick?> {
+pub fn usable_times(catalog: Catalog, tables: Tables, visits: [Visit]) -> List<LoadTime?> {
   packs = run(catalog, tables, visits, _ => {})
   List.filled_by(visits.size, at => usable_time(packs, at))
 }
 
-inline fn usable_time(packs: [Pack], at: Size) -> Tick? {
-  packs[at / width].usable[at % width].to_int(1, 1 << 24)
+inline fn usable_time(packs: [Pack], at: Size) -> LoadTime? {
+  packs[at / width].usable[at % width].to_int(1, 1 << 24).map(time => LoadTime(time))
 }
 
 // Returns a mask for each wave, of the visits in which it may land before the page is usable.

@@ -5,9 +5,9 @@ import ./samples { page_of, steady }
 import ./timeline { usable_at }
 
 // Each visitor takes the next plan in turn.
-fn times_of(page: Page, plans: [Plan], visitors: [Visitor]) -> List<Tick?> {
+fn times_of(page: Page, plans: [Plan], visitors: [Visitor]) -> List<LoadTime?> {
   catalog = Catalog.of(page) else panic("the page is an ordinary one")
-  var tables = Tables()
+  var tables = Tables(catalog, plans.size)
   starts = plans.map(plan => tables.add(catalog, plan))
   visits = List.filled_by(visitors.size, k => Visit {
     visitor: visitors[k],

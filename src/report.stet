@@ -10,7 +10,7 @@ import ./page { FileId, Page, Plan }
 import ./search { Advice, Study, Trial }
 import ./slowest
 import ./timeline { Timeline, usable_at }
-import ./units { Tick }
+import ./units { LoadTime, Tick }
 import ./waits { Cause, Wait }
 
 pub fn of(study: Study, advice: Advice) -> Text {
@@ -49,11 +49,11 @@ fn labeled_trials(advice: Advice) -> List<(Text, Trial)> {
 }
 
 // The least time that at least this share of the visits are within.
-fn percentile(times: [Tick], percent: Int) -> Tick {
+fn percentile(times: [LoadTime], percent: Int) -> Tick {
   slowest.in_order(times)[max((times.size * percent).ceil_div(100), 1) - 1]
 }
 
-fn slow_average(times: [Tick]) -> Tick { slowest.total_time(times) / times.size.ceil_div(10) }
+fn slow_average(times: [LoadTime]) -> Tick { slowest.total_time(times) / times.size.ceil_div(10) }
 
 table Column | title: Str | percent: Int {
   fastest    | "fastest"  | 0

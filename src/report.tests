@@ -2,7 +2,7 @@ import ./change { Hint }
 import ./samples { page_of, steady }
 
 test "percentiles are times that visits really took" {
-  times = List.filled_by(200, index => 200 - index)
+  times = List.filled_by(200, index => LoadTime(200 - index))
   expect Column.all.map(column => percentile(times, column.percent))
     == [1, 50, 100, 150, 180, 198, 200]
   expect percentile([7], each(0, 50, 100)) == 7

@@ -12,16 +12,19 @@ import ./loader { Loader, Run, VisitId }
 import ./packs { batch_size }
 import ./page { Plan }
 import ./slowest
-import ./units { Tick }
+import ./units { LoadTime }
 
 // Most changes hurt the very slowest visit, and most of the rest one of the next few. So at first
-// changes share a batch of lanes, and each gets this many visits at a time.
-const first_shares = [1, 2, 4, 8, 16]
+// changes share a batch of lanes. Each gets one visit, and then this many at a time.
+const shares = [2, 4, 8, 16]
+
+// Each change in a batch needs a table of events, and more than these would be no faster.
+const most_sharers = 32
 
 type SlowVisit {
   visit: VisitId,
-  time: Tick,
-  limit: Tick?,  // Today's time, if the visit is in today's slowest tenth.
+  time: LoadTime,
+  limit: LoadTime?,  // Today's time, if the visit is in today's slowest tenth.
 }
 
 pub type Screen {
@@ -32,7 +35,7 @@ pub type Screen {
 }
 
 // `times` are everyone's under `plan`.
-pub fn Screen.new(loader: Loader, plan: Plan, times: [Tick], today: [Tick]) -> Screen {
+pub fn Screen.new(loader: Loader, plan: Plan, times: [LoadTime], today: [LoadTime]) -> Screen {
   visits = slowest.tenth(times).map(visit => VisitId(visit))
   least_slow_today = slowest.least_slow(today)
   Screen {
@@ -52,11 +55,11 @@ pub fn Screen.new(loader: Loader, plan: Plan, times: [Tick], today: [Tick]) -> S
 // A change, and how it has done so far. Visits that it can't affect are left out.
 pub type Prospect {
   pub readonly id: Size,  // Its position among the changes.
-  pub readonly change: Change,
+  pub readonly change: read Change,
   pub readonly gain: Int = 0,
   untried: List<u64>,  // A mask for each batch of ranks.
-  before: List<u32> = [],
-  after: List<u32> = [],  // In any order.
+  before: List<LoadTime> = [],
+  after: List<LoadTime> = [],  // In any order.
   has_lost: Bool = false,
 }
 
@@ -106,13 +109,13 @@ fn Screen.advance(self, edit prospects: [Prospect], share: Size) {
   }
 }
 
-fn Screen.record(self, edit prospect: Prospect, ranks: [Size], times: [Tick]) {
+fn Screen.record(self, edit prospect: Prospect, ranks: [Size], times: [LoadTime]) {
   var is_any_slower = false
   for at, rank in ranks {
     (slow, time) = (@slow[rank], times[at])
-    prospect.gain += slow.time - time
-    prospect.before.push(u32(slow.time))
-    prospect.after.push(u32(time))
+    prospect.gain += Int(slow.time) - time
+    prospect.before.push(slow.time)
+    prospect.after.push(time)
     if time > slow.time { is_any_slower = true }
     if slow.limit is some(limit) and time > limit { prospect.has_lost = true }
   }
@@ -132,9 +135,21 @@ fn Prospect.raises_a_rank(edit self) -> Bool {
 
 // Returns the changes that get through the first few visits.
 pub fn Screen.begin(self, changes: [Change]) -> List<Prospect> {
-  var prospects = List.filled_by(changes.size, id => @prospect(id, changes[id]))
-  prospects.retain(prospect => not prospect.has_lost)
-  for share in first_shares {
+  // Most lose at the first visit, so they're made a batch at a time, and never all exist together.
+  var prospects = parallel
+    .filled_by(changes.size.ceil_div(most_sharers), batch => {
+      first = batch * most_sharers
+      var fresh = List.filled_by(
+        min(most_sharers, changes.size - first),
+        at => @prospect(first + at, changes[first + at]),
+      )
+      fresh.retain(prospect => not prospect.has_lost)
+      @advance(edit fresh, 1)
+      fresh.filter(prospect => not prospect.has_lost)
+    })
+    .flatten()
+
+  for share in shares {
     prospects.parallel_chunks(
       batch_size / share,
       (_, edit sharers) => @advance(edit sharers, share),

@@ -6,7 +6,7 @@ import ./loader { Loader, VisitId }
 import ./page { Page, Plan }
 import ./screen { Prospect, Screen }
 import ./slowest { is_spared }
-import ./units { PositiveAmount, Tick }
+import ./units { PositiveAmount, LoadTime }
 
 // A change to one file is easier to understand and to ship, so a change to several has to gain this
 // many times as much.
@@ -22,7 +22,7 @@ pub data Study {
 } where not visitors.is_empty()
 
 // A plan, and when the page is usable for each visitor under it.
-pub data Trial { plan: Plan, times: List<Tick> }
+pub data Trial { plan: Plan, times: List<LoadTime> }
 
 // A change, and the outcome of it and all the changes before it.
 pub data Step { change: Change, trial: Trial }
@@ -38,7 +38,7 @@ pub type Advice { pub readonly today: Trial, pub readonly steps: List<Step> }
     )
   }
 
-spec fn spares(before: [Tick], after: [Tick]) -> Bool {
+spec fn spares(before: [LoadTime], after: [LoadTime]) -> Bool {
   before.size == after.size and every visit in 0..after.size {
     if slowest.is_slow(before, before[visit]) or slowest.is_slow(after, after[visit]) {
       after[visit] <= before[visit]

@@ -92,7 +92,7 @@ test "by the plain version, each change helps the slowest tenth and hurts nobody
   }
 }
 
-fn Study.plain_times(self, plan: Plan) -> List<Tick> {
+fn Study.plain_times(self, plan: Plan) -> List<LoadTime> {
   @visitors.map(visitor => usable_at(@page, plain.load(@page, plan, visitor)))
 }
 

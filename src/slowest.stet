@@ -1,16 +1,18 @@
 // The slowest tenth of visits, and the rule that protects it. A list of times has one for each
 // visitor, always in the same order.
 import sorted/numbers
-import ./units { Tick }
+import ./units { LoadTime }
 
 // A time is in the slowest tenth if fewer than a tenth of the visits took longer. So visits that
 // tie are all in it or all out of it.
-pub spec fn is_slow(times: [Tick], time: Tick) -> Bool { 10 * longer(times, time) < times.size }
+pub spec fn is_slow(times: [LoadTime], time: LoadTime) -> Bool {
+  10 * longer(times, time) < times.size
+}
 
-pub spec fn longer(times: [Tick], time: Tick) -> Int { times.count(other => other > time) }
+pub spec fn longer(times: [LoadTime], time: LoadTime) -> Int { times.count(other => other > time) }
 
 // Says whether a change leaves every visit in the slowest tenth at least as fast as it was.
-pub fn is_spared(before: [Tick], after: [Tick]) -> Bool {
+pub fn is_spared(before: [LoadTime], after: [LoadTime]) -> Bool {
   require before.size == after.size
   claim result == every visit in 0..after.size {
     if is_slow(after, after[visit]) { after[visit] <= before[visit] }
@@ -34,7 +36,7 @@ pub fn is_spared(before: [Tick], after: [Tick]) -> Bool {
 }
 
 // Of the visits that a change delays, returns the one that ends last.
-fn slowest_delayed(before: [Tick], after: [Tick]) -> Size? {
+fn slowest_delayed(before: [LoadTime], after: [LoadTime]) -> Size? {
   require before.size == after.size
   claim if result is some(worst) { worst < after.size and after[worst] > before[worst] }
   claim every visit in 0..after.size {
@@ -53,13 +55,13 @@ fn slowest_delayed(before: [Tick], after: [Tick]) -> Size? {
 
 // The slowest visit is no slower than the slowest was, nor the second than the second, and so on
 // through the slowest tenth. In other words, no percentile from the 90th up rises.
-pub spec fn no_rank_rises(before: [Tick], after: [Tick]) -> Bool {
+pub spec fn no_rank_rises(before: [LoadTime], after: [LoadTime]) -> Bool {
   before.size == after.size and every rank in 0..after.size {
     if 10 * (rank + 1) >= 9 * after.size { after.sorted()[rank] <= before.sorted()[rank] }
   }
 }
 
-pub fn keeps_ranks(before: [Tick], after: [Tick]) -> Bool {
+pub fn keeps_ranks(before: [LoadTime], after: [LoadTime]) -> Bool {
   require before.size == after.size
   claim result == no_rank_rises(before, after)
 
@@ -72,14 +74,14 @@ pub fn keeps_ranks(before: [Tick], after: [Tick]) -> Bool {
 }
 
 // The least time that's in the slowest tenth.
-pub fn least_slow(times: [Tick]) -> Tick {
+pub fn least_slow(times: [LoadTime]) -> LoadTime {
   require not times.is_empty()
 
   in_order(times)[times.size - times.size.ceil_div(10)]
 }
 
 // Returns a tenth of the visits, rounded up, slowest first. Ties go to the earlier visitor.
-pub fn tenth(times: [Tick]) -> List<Size> {
+pub fn tenth(times: [LoadTime]) -> List<Size> {
   if times.is_empty() { return [] }
   least = least_slow(times)
   var visits = List<Size>()
@@ -92,15 +94,15 @@ pub fn tenth(times: [Tick]) -> List<Size> {
   visits
 }
 
-pub fn total_time(times: [Tick]) -> Int {
-  in_order(times).last_items(times.size.ceil_div(10)).sum()
+pub fn total_time(times: [LoadTime]) -> Int {
+  in_order(times).last_items(times.size.ceil_div(10)).sum(time => Int(time))
 }
 
 // This is several times as fast as `sorted`.
-pub fn in_order(times: [Tick]) -> List<Tick> {
+pub fn in_order(times: [LoadTime]) -> List<LoadTime> {
   claim result == times.sorted()
 
   var ordered = copy times
-  numbers.sort_ints(edit ordered)
+  numbers.sort_u32s(edit ordered)
   ordered
 }

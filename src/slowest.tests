@@ -1,5 +1,5 @@
 // Twenty visits, of which the last two are the slowest tenth.
-fn visits(first: Tick, slow: Tick, slowest: Tick) -> List<Tick> {
+fn visits(first: LoadTime, slow: LoadTime, slowest: LoadTime) -> List<LoadTime> {
   [first] + List.filled(17, 10) + [slow, slowest]
 }
 
@@ -22,8 +22,8 @@ test "with few visits, the slowest is still protected" {
 }
 
 test "no rank in a spared tenth gets slower" (pairs: List<(u8, u8)>) {
-  before = pairs.map(pair => Int(pair.0 % 16))
-  after = pairs.map(pair => Int(pair.0 % 16) + Int(pair.1 % 5) - 3)
+  before = pairs.map(pair => LoadTime(3 + pair.0 % 16))
+  after = pairs.map(pair => LoadTime(pair.0 % 16 + pair.1 % 5))
   if is_spared(before, after) {
     for rank, visit in tenth(after) { expect after[visit] <= before[tenth(before)[rank]] }
   }

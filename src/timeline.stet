@@ -1,6 +1,6 @@
 // What happened to each file in one visit.
 import ./page { FileId, Page }
-import ./units { Tick }
+import ./units { LoadTime, Tick }
 
 pub data Timing {
   discovered: Tick,
@@ -24,6 +24,6 @@ pub fn last_needed(page: Page, timeline: Timeline) -> FileId {
   last
 }
 
-pub fn usable_at(page: Page, timeline: Timeline) -> Tick {
-  timeline[last_needed(page, timeline)].done
+pub fn usable_at(page: Page, timeline: Timeline) -> LoadTime {
+  LoadTime(timeline[last_needed(page, timeline)].done)
 }

@@ -8,3 +8,6 @@ pub type PositiveAmount = Int where 1 <= it <= max_amount
 
 // Milliseconds since a visit began.
 pub type Tick = Int
+
+// The tick at which a page is usable. There's one for every visitor at every step, so it's narrow.
+pub type LoadTime = u32
