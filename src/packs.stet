@@ -137,7 +137,8 @@ inline fn Pack.advance(edit self, format: Format) {
   (landing, arrival, job) = (@landings.least(), @arrivals.least(), @jobs.least())
   for k in 0..width {
     next_landing = count_in(landing[k], format)
-    next = sooner(@next_arrival[k], sooner(next_landing, @now[k] + @longest_jump[k]))
+    pause = if @round_bits[k] == 0.0 { far_future } else { @now[k] + @longest_jump[k] }
+    next = sooner(@next_arrival[k], sooner(next_landing, pause))
     starts = (job[k] != no_key) & (@next_start[k] < next)
     first_byte = @next_done[k] + @round_trip[k]
     wave = to_key(first_byte, format) | (job[k] >> format.wave_shift)
@@ -155,10 +156,11 @@ inline fn Pack.advance(edit self, format: Format) {
   }
 }
 
-// Deals all the rounds of the ticks that have just passed.
+// Deals all the rounds of the ticks that have just passed. A lane that has finished gets no more,
+// so that its count can't overflow before it's collected.
 inline fn Pack.deal_rounds(edit self, format: Format) {
   for k in 0..width {
-    was_busy = (@ticks[k] > 0.0) & (@round_bits[k] != 0.0)
+    was_busy = (@ticks[k] > 0.0) & (@round_bits[k] != 0.0) & (@awaited[k] > 0.0)
     was_idle = (@ticks[k] > 0.0) & (@round_bits[k] == 0.0)
     bits = @spare_bits[k] + @ticks[k] * @kbps[k]
     rounds: F32 = if was_busy { (bits / @round_bits[k]).floor() } else { 0.0 }
@@ -192,15 +194,17 @@ inline fn Pack.add_tails(edit self, format: Format, files: Keys, from: Counts) {
 inline fn Pack.apply_event(edit self, format: Format, turn: Turn) {
   (arrival, second_job) = (@arrivals.least(), @jobs.second(turn))
   for k in 0..width {
+    has_landed = @has_landed[k] != 0
+    file = if has_landed { 0 } else { @payload[k] }
+
     // A job mustn't overtake one that was due to start before it came, so it waits for a later
     // turn.
     is_behind = (@started[k] != 0) & (@next_start[k] < @now[k]) & (second_job[k] != no_key)
-    is_put_off = is_behind & (@payload[k] >> format.wave_shift != 0)
+    is_put_off = is_behind & (file >> format.wave_shift != 0)
 
-    has_landed = @has_landed[k] != 0
     round = if has_landed { to_key(@round[k], format) } else { arrival[k] & ~format.place_mask }
     @following[k] = if is_put_off { no_key } else { round.saturating_add(@link[k]) }
-    @arrived[k] = if is_put_off | has_landed { 0 } else { @payload[k] }
+    @arrived[k] = if is_put_off { 0 } else { file }
     freed = freed_bits[Int(@arrived[k] & events.priority_mask)]
     @round_bits[k] += if has_landed { to_count(@payload[k]) } else { -freed }
 
@@ -287,9 +291,12 @@ inline fn Pack.is_exact(self, k: masks.Lane16, format: Format) -> Bool {
   most_cost = to_count(format.cost_mask | format.tail_mask)
   last_request: F32 = if @next_start[k] == far_future { 0.0 } else { @next_start[k] }
   last_landing = later(last_request, @round_trip[k]) + @round_trip[k]
+
+  // A lane that has run out of events jumps to the end of its clock.
+  clock: F32 = if @awaited[k] > 0.0 { @now[k] } else { 0.0 }
   (@longest_jump[k] >= 1.0)
     & (most_cost * @slowdown_percent[k] < exact_limit)
-    & (later(later(@now[k], last_landing), @round[k]) < count_in(no_key, format))
+    & (later(later(clock, last_landing), @round[k]) < count_in(no_key, format))
 }
 
 // Notes the outcome of each lane that has just ended, and says whether any is still running.

@@ -68,3 +68,19 @@ test "an early fetch queues even if the link goes idle as the file above it arri
     page_of(["index,document,1,0,,yes,,", "a,script,900,1,index,yes,,", "b,script,1,1,a,yes,,yes"])
   expect_plain_times(page, [plan], [steady])
 }
+
+test "a wave lands while jobs are overdue, even if its weight looks like a job's payload" {
+  (page, plan) = page_of([
+    "index,document,5000,0,,yes,,",
+    "a,script,1,0,index,yes,,yes",
+    "b,script,1,0,a,yes,,yes",
+    "c,font,900,0,index,yes,high,",
+  ])
+  expect_plain_times(page, [plan], [steady])
+}
+
+test "a fast lane crosses a long idle stretch in one turn" {
+  (page, plan) = page_of(["index,document,100,0,,yes,,", "a,script,100,0,index,yes,,"])
+  far = Visitor { kbps: 8_000_000, round_trip: 2_000_000, slowdown: 1 }
+  expect times_of(page, [plan], [far]) == [4_000_002]
+}

@@ -48,7 +48,13 @@ pub fn any_plan(edit rng: random.Rng, size: Size, early_share: F64) -> Plan {
 // No file is empty, and only those that use the main thread reveal others.
 pub fn any_ordinary_page(edit rng: random.Rng, size: Size) -> (Page, Plan) {
   (page, plan) = any_page(edit rng, size)
-  var files = page.files.map(file => File { ..file, bytes: max(file.bytes, 1) })
+  most_cost = [0, 1, 8][rng.below(3)]  // This decides how an event's bits are laid out.
+  var files = page.files.map(file => File {
+    ..file,
+    bytes: max(file.bytes, 1),
+    cost: min(file.cost, most_cost),
+  })
+
   for file in page.files {
     if file.revealed_by is some(parent) and not files[parent].kind.uses_main_thread {
       files[parent].kind = :script
