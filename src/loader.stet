@@ -54,15 +54,17 @@ pub fn Loader.times_of(self, runs: [Run]) -> List<LoadTime> {
   found = @quick_times(runs)
   var times = List<LoadTime>()
   for run in runs {
-    for part in run.visits.chunks(lanes.width) {
-      known = found[times.size..times.size + part.size].filter_map(time => time)
-      times.append(
-        if known.size == part.size {
-          known
-        } else {
-          lanes.usable_times(@page, run.plan, part.map(visit => @visitors[visit]))
-        }
-      )
+    first = times.size
+    var left_over = List<Size>()
+    for at in 0..run.visits.size {
+      if found[first + at] is none { left_over.push(at) }
+      times.push(found[first + at] else 0)
+    }
+
+    if left_over.is_empty() { continue }
+    visitors = left_over.map(at => @visitors[run.visits[at]])
+    for index, time in lanes.usable_times(@page, run.plan, visitors) {
+      times[first + left_over[index]] = time
     }
   }
 

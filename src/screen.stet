@@ -173,9 +173,14 @@ fn Screen.finish_one(self, edit prospect: Prospect, gain_needed: Int) {
   soonest = bounds.soonest(@loader.page, plan)
   untried = prospect.next_ranks(@slow.size)
   var possible_gain = @most_gain(soonest, untried)
-  for ranks in untried.chunks(batch_size) {
-    if prospect.has_lost or prospect.gain + possible_gain < gain_needed { break }
-    @record(edit prospect, ranks, @loader.times_of([Run { plan, visits: @visits_at(ranks) }]))
+  var rest = untried[..]
+  while not rest.is_empty()
+      and not prospect.has_lost
+      and prospect.gain + possible_gain >= gain_needed {
+    // Each part may be followed by a sort of all the times so far, so the parts have to grow.
+    ranks = rest.first_items((1 + prospect.after.size / 8).round_up(batch_size))
+    rest = rest[ranks.size..]
+    @record(edit prospect, ranks, @loader.times(plan, @visits_at(ranks)))
     possible_gain -= @most_gain(soonest, ranks)
   }
 
