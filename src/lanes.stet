@@ -1,4 +1,5 @@
-// The fast version, which loads the page for 16 visitors at once, one in each SIMD lane.
+// Loads the page for 16 visitors at once, one in each SIMD lane. packs.stet is faster, but this
+// handles every page and visitor, and gives whole timelines.
 //
 // It gives the same times as plain.stet, but does far less work:
 // - Each lane has its own clock, and jumps straight to its next event.

@@ -285,8 +285,7 @@ simd fn take_turn(
   for edit pack in packs { pack.look_ahead(format) }
 }
 
-// Says whether all of a lane's numbers so far have fitted. None of them falls back once it's too
-// large.
+// Says whether all of a lane's numbers so far have fitted. One that's too large stays that way.
 inline fn Pack.is_exact(self, k: masks.Lane16, format: Format) -> Bool {
   most_cost = to_count(format.cost_mask | format.tail_mask)
   last_request: F32 = if @next_start[k] == far_future { 0.0 } else { @next_start[k] }

@@ -72,7 +72,7 @@ fn Screen.prospect(self, id: Size, change: Change) -> Prospect {
     mask
   })
 
-  Prospect { id, change, untried, has_lost: untried.all(mask => mask == 0) }
+  Prospect { id, change, untried }
 }
 
 const only_document = [page.document]
@@ -135,29 +135,26 @@ fn Prospect.raises_a_rank(edit self) -> Bool {
 
 // Returns the changes that get through the first few visits.
 pub fn Screen.begin(self, changes: [Change]) -> List<Prospect> {
-  // Most lose at the first visit, so they're made a batch at a time, and never all exist together.
-  var prospects = parallel
-    .filled_by(changes.size.ceil_div(most_sharers), batch => {
-      first = batch * most_sharers
-      var fresh = List.filled_by(
-        min(most_sharers, changes.size - first),
-        at => @prospect(first + at, changes[first + at]),
-      )
-      fresh.retain(prospect => not prospect.has_lost)
-      @advance(edit fresh, 1)
-      fresh.filter(prospect => not prospect.has_lost)
-    })
-    .flatten()
-
+  batches = changes.size.ceil_div(most_sharers)
+  var prospects = parallel.filled_by(batches, batch => @first_visit(changes, batch)).flatten()
   for share in shares {
-    prospects.parallel_chunks(
-      batch_size / share,
-      (_, edit sharers) => @advance(edit sharers, share),
-    )
+    prospects.parallel_chunks(batch_size / share, (_, edit batch) => @advance(edit batch, share))
     prospects.retain(prospect => not prospect.has_lost)
   }
 
   prospects
+}
+
+// Most prospects lose here, so they're made a batch at a time, and never all exist together.
+fn Screen.first_visit(self, changes: [Change], batch: Size) -> List<Prospect> {
+  var prospects = List<Prospect>()
+  for at, change in changes.chunk_up_to(batch, most_sharers) {
+    prospect = @prospect(batch * most_sharers + at, change)
+    if prospect.untried.any(mask => mask != 0) { prospects.push(prospect) }
+  }
+
+  @advance(edit prospects, 1)
+  prospects.filter(prospect => not prospect.has_lost)
 }
 
 // Keeps the prospects that get through all the visits, and gain at least what their ids need to.
@@ -172,8 +169,7 @@ fn Screen.finish_one(self, edit prospect: Prospect, gain_needed: Int) {
   plan = prospect.change.applied_to(copy @plan)
   soonest = bounds.soonest(@loader.page, plan)
   untried = prospect.next_ranks(@slow.size)
-  var possible_gain = @most_gain(soonest, untried)
-  var rest = untried[..]
+  var rest = untried[..], possible_gain = @most_gain(soonest, untried)
   while not rest.is_empty()
       and not prospect.has_lost
       and prospect.gain + possible_gain >= gain_needed {

@@ -18,3 +18,8 @@ check --connections mix.csv --visitors 200 --min-gain 1
 # Ordinary files, on the built-in mix.
 make_page 8 15 40000 30
 check --visitors 100
+
+# A homepage with long lists of files, which packs.stet loads.
+printf '%s\n' $header mobile,1,4000,40000,5,60,1,4 > mix.csv
+make_marketplace 3 60 300000 15
+check --connections mix.csv --visitors 70
