@@ -1,7 +1,10 @@
 // The plain version, which loads the page for one visitor, one tick at a time. It defines the
 // model, so it's written to be obvious and not to be fast.
+part proofs/plain
+
 import ./audience { Visitor }
-import ./page { Page, Plan, document }
+import ./model
+import ./page { FileId, Page, Plan, document }
 import ./timeline { Timeline, Timing }
 import ./units { Amount, Tick }
 
@@ -70,6 +73,8 @@ fn Progress.timing(self) -> Timing? {
 }
 
 type Visit {
+  page: read Page,
+  plan: read Plan,
   visitor: Visitor,
   files: List<Progress>,
   now: Tick = 0,
@@ -79,29 +84,57 @@ type Visit {
 
 // Requests and starts all that's due. Files go in the page's order, so of two that are ready for
 // the main thread, the one that's listed first gets it.
-fn Visit.run_browser(edit self, page: Page) {
-  for id, file in page.files {
-    is_revealed = if file.revealed_by is some(parent) {
-      has_come(@files[parent].done, @now)
-    } else {
-      true
-    }
+fn Visit.run_browser(edit self) {
+  proved require @is_on_track(0, 0)
+  claim @is_on_track(@files.size, @files.size)
 
-    has_hints = has_come(@files[document].first_byte, @now)
-    @files[id].request_if_due(is_revealed, has_hints, @now, @visitor.round_trip)
+  for id in 0..@files.size {
+    invariant @is_on_track(id, id)
 
-    if file.kind.uses_main_thread and @now < @main_thread_free { continue }
-    duration = (file.cost * @visitor.slowdown.units).ceil_div(100)
-    has_started = @files[id].start_if_ready(@now, duration)
-    if has_started and file.kind.uses_main_thread { @main_thread_free = @now + duration }
+    @request_if_due(id)
+    @start_if_ready(id)
   }
+}
+
+fn Visit.request_if_due(edit self, id: FileId) {
+  proved require id < @files.size and @is_on_track(id, id)
+  claim @is_on_track(id + 1, id)
+
+  is_revealed = if @page.files[id].revealed_by is some(parent) {
+    has_come(@files[parent].done, @now)
+  } else {
+    true
+  }
+
+  has_hints = has_come(@files[document].first_byte, @now)
+  @files[id].request_if_due(is_revealed, has_hints, @now, @visitor.round_trip)
+  proof request_keeps_track(old self, self, id)
+}
+
+fn Visit.start_if_ready(edit self, id: FileId) {
+  proved require id < @files.size and @is_on_track(id + 1, id)
+  claim @is_on_track(id + 1, id + 1)
+
+  file = @page.files[id]
+  if file.kind.uses_main_thread and @now < @main_thread_free { return }
+  duration = (file.cost * @visitor.slowdown.units).ceil_div(100)
+  has_started = @files[id].start_if_ready(@now, duration)
+  if has_started and file.kind.uses_main_thread { @main_thread_free = @now + duration }
+  proof if has_started { start_keeps_track(old self, self, id) }
 }
 
 // Deals out one tick's bandwidth in rounds. A round offers each active download as many bytes as
 // its weight. Bits that don't make up a round are kept for the next tick, unless the link goes
 // idle.
 fn Visit.share_bandwidth(edit self) {
+  proved require @is_on_track(@files.size, @files.size)
+  claim if @now < unknown { has_shared(old self, self) }
+
   total_weight = @files.sum(file => if file.is_downloading(@now) { file.weight } else { 0 })
+  prove if @now < unknown { total_weight == model.weight_at(@plan, so_far(@files), @now) } by {
+    total_weight_is_the_models(self)
+  }
+
   if total_weight == 0 {
     @spare_bits = 0
     return
@@ -115,8 +148,18 @@ fn Visit.share_bandwidth(edit self) {
   }
 }
 
+fn Visit.pass_tick(edit self) {
+  proved require @is_on_track(@files.size, @files.size)
+  claim @is_on_track(0, 0)
+
+  @share_bandwidth()
+  @now += 1
+  proof tick_keeps_track(old self, self)
+}
+
 pub fn load(page: Page, plan: Plan, visitor: Visitor) -> Timeline {
   require plan.size == page.files.size
+  claim model.is_visit(page, plan, visitor, result)
 
   files = List.filled_by(plan.size, id => Progress {
     bytes: page.files[id].bytes,
@@ -124,14 +167,22 @@ pub fn load(page: Page, plan: Plan, visitor: Visitor) -> Timeline {
     is_early: plan[id].is_early,
   })
 
-  var visit = Visit { visitor, files }
+  var visit = Visit { page, plan, visitor, files }
   while visit.files.any(file => file.done is none) {
-    visit.run_browser(page)
-    visit.share_bandwidth()
-    visit.now += 1
+    invariant visit.is_on_track(0, 0)
+      and visit.visitor == visitor
+      and visit.page == page
+      and visit.plan == plan
+
+    visit.run_browser()
+    visit.pass_tick()
   }
 
-  visit.files.map(
+  timeline = visit.files.map(
     file => file.timing() else panic("a file that's done has been through each stage")
   )
+
+  prove timeline == so_far(visit.files)
+  prove every file in visit.files { file.timing() is not none }
+  timeline
 }
