@@ -11,6 +11,9 @@ pub data Timing {
   done: Tick,
 }
 
+// When nothing but a busy main thread could keep it from starting.
+pub fn Timing.ready(self) -> Tick { max(@arrived, @discovered) }
+
 // Each file's timing, by FileId.
 pub type Timeline = List<Timing>
 
