@@ -19,17 +19,32 @@ fn ChainSummary.of(chain: [Wait]) -> ChainSummary {
   summary
 }
 
-fn summarize_chains(page: Page, plan: Plan, visitors: [Visitor]) -> List<ChainSummary> {
-  batches = parallel.map(visitors.chunks(lanes.width).list(), batch => {
-    lanes.map_timelines(page, plan, batch, timeline => ChainSummary.of(waits.chain(page, timeline)))
+// Traces these visits again with lanes.stet, and has the referee confirm each timeline and the time
+// that the search found for it.
+fn map_confirmed<T: Owned>(
+  study: Study,
+  trial: Trial,
+  visits: [Size],
+  summarize: fn(Confirmed) -> T,
+) -> List<T> {
+  visitors = visits.map(visit => study.visitors[visit])
+  lanes.map_timelines(study.page, trial.plan, visitors, (at, timeline) => {
+    visit = referee.confirm(study.page, trial.plan, visitors[at], timeline, trial.times[visits[at]])
+    summarize(visit else panic("the lanes match the plain version"))
+  })
+}
+
+fn summarize_chains(study: Study, trial: Trial, visits: [Size]) -> List<ChainSummary> {
+  batches = parallel.map(visits.chunks(lanes.width).list(), batch => {
+    map_confirmed(study, trial, batch, visit => ChainSummary.of(waits.chain(visit)))
   })
 
   batches.flatten()
 }
 
 fn chains(study: Study, trial: Trial, when: Str) -> Text {
-  visitors = slowest.tenth(trial.times).map(visit => study.visitors[visit])
-  visits = summarize_chains(study.page, trial.plan, visitors)
+  slow = slowest.tenth(trial.times)
+  visits = summarize_chains(study, trial, slow)
   var text = "What the slowest tenth waits for {when}, on average\n" + average_waits(visits)
 
   var by_route = Map<List<FileId>, List<Size>>()
@@ -39,7 +54,7 @@ fn chains(study: Study, trial: Trial, when: Str) -> Text {
     text.add(
       "\n  The chain behind {group.size.with_commas()} of the {counted(visits.size, "slowest visit")}, "
     )
-    text.add(chain_table(study.page, trial.plan, visitors[group[group.size / 2]]))
+    text.add(map_confirmed(study, trial, [slow[group[group.size / 2]]], chain_table)[0])
   }
 
   text
@@ -62,19 +77,18 @@ fn average_waits(visits: [ChainSummary]) -> Text {
   indented_table(rows, [:left, :right])
 }
 
-fn chain_table(page: Page, plan: Plan, visitor: Visitor) -> Text {
-  timeline = lanes.timelines(page, plan, [visitor])[0]
+fn chain_table(visit: Confirmed) -> Text {
   var rows: List<List<Text>> = [["from", "for", "file", "wait"]]
-  for wait in waits.chain(page, timeline) {
+  for wait in waits.chain(visit) {
     rows.push([
       wait.from.with_commas(),
       wait.ticks().with_commas(),
-      page.files[wait.file].name,
-      describe_wait(page, timeline, wait),
+      visit.page.files[wait.file].name,
+      describe_wait(visit.page, visit.timeline, wait),
     ])
   }
 
-  "as in this one\n  ({describe_visitor(visitor)}, usable at {Int(usable_at(page, timeline)).with_commas()})\n"
+  "as in this one\n  ({describe_visitor(visit.visitor)}, usable at {Int(visit.time).with_commas()})\n"
     + indented_table(rows, [:right, :right])
 }
 

@@ -361,22 +361,24 @@ simd fn Stages.last_done(self, work: Workload) -> Row {
 
 // Returns each visitor's whole timeline. Each has to pass `can_load`.
 pub fn timelines(page: Page, plan: Plan, visitors: [Visitor]) -> List<Timeline> {
-  map_timelines(page, plan, visitors, timeline => copy timeline)
+  map_timelines(page, plan, visitors, (_, timeline) => copy timeline)
 }
 
-// Keeps only a summary of each timeline, since they're large.
+// Keeps only a summary of each timeline, since they're large. `summarize` also gets the visitor's
+// position.
 pub fn map_timelines<T: Owned>(
   page: Page,
   plan: Plan,
   visitors: [Visitor],
-  summarize: fn(Timeline) -> T,
+  summarize: fn(Size, Timeline) -> T,
 ) -> List<T> {
   work = Workload(page, plan, :complete)
   var found = List<T>()
   for batch in visitors.chunks(width) {
     stages = run(work, batch)
     for k in 0..batch.size {
-      found.push(summarize(List.filled_by(plan.size, id => stages.timing(work, id, k, batch[k]))))
+      timeline = List.filled_by(plan.size, id => stages.timing(work, id, k, batch[k]))
+      found.push(summarize(found.size, timeline))
     }
   }
 

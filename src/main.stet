@@ -57,9 +57,11 @@ fn run(options: Options) {
 
   study = Study { page, visitors, min_gain: options.min_gain }
   advice = study.advise(plan)
+
+  // This goes first, since the report would panic at some of the differences that it looks for.
+  if options.check { check_times(study, advice) }
   var output = report.of(study, advice)
   if options.check {
-    check_times(study, advice)
     output.add(
       "\nEvery visit matches the plain version tick for tick, today and after each step.\n"
     )

@@ -128,6 +128,15 @@ pub spec fn holds_up(job: Timing, is_listed_first: Bool, tick: Int) -> Bool {
   (job.started < tick or (job.started == tick and is_listed_first)) and tick < job.done
 }
 
+// The page is usable as soon as every needed file is done.
+pub spec fn is_usable_at(page: Page, timeline: [Timing], tick: Int) -> Bool {
+  timeline.size == page.files.size
+    and (every id, file in page.files {
+      if file.is_needed { timeline[id].done <= tick }
+    })
+    and (any id, file in page.files { file.is_needed and timeline[id].done == tick })
+}
+
 // The rules leave no choice, so any two timelines that keep them match tick for tick.
 pub proof fn only_one_visit(page: Page, plan: Plan, visitor: Visitor, a: [Timing], b: [Timing]) {
   require is_visit(page, plan, visitor, a), is_visit(page, plan, visitor, b)

@@ -5,26 +5,49 @@ import ./audience { Visitor }
 import ./model
 import ./page { FileId, Page, Plan, document }
 import ./plain
-import ./timeline { Timing }
-import ./units { Tick }
+import ./timeline { Timeline, Timing, usable_at }
+import ./units { LoadTime, Tick }
 
-pub fn accepts(page: Page, plan: Plan, visitor: Visitor, timeline: [Timing]) -> Bool {
+// A visit whose timeline and time the referee has accepted.
+pub type Confirmed {
+  pub readonly page: read Page,
+  pub readonly plan: read Plan,
+  pub readonly visitor: Visitor,
+  pub readonly timeline: read Timeline,
+  pub readonly time: LoadTime,
+}
+  claim model.is_visit(@page, @plan, @visitor, @timeline)
+  claim model.is_usable_at(@page, @timeline, @time)
+
+pub fn confirm(
+  page: Page,
+  plan: Plan,
+  visitor: Visitor,
+  timeline: Timeline,
+  time: LoadTime,
+) -> Confirmed? {
+  if not accepts(page, plan, visitor, timeline) or time != usable_at(page, timeline) { return none }
+  Confirmed { page, plan, visitor, timeline, time }
+}
+
+// A confirmed visit matches the plain version tick for tick.
+pub proof fn matches_plain(visit: Confirmed) {
+  claim if plain.load(visit.page, visit.plan, visit.visitor) returns expected {
+    visit.timeline == expected and visit.time == usable_at(visit.page, expected)
+  }
+
+  if plain.load(visit.page, visit.plan, visit.visitor) returns expected {
+    model.only_one_visit(visit.page, visit.plan, visit.visitor, visit.timeline, expected)
+  }
+}
+
+fn accepts(page: Page, plan: Plan, visitor: Visitor, timeline: [Timing]) -> Bool {
   claim if result { model.is_visit(page, plan, visitor, timeline) }
 
   timeline.size == plan.size == page.files.size
     and accepts_requests(page, plan, visitor, timeline)
     and accepts_downloads(page, plan, visitor, timeline)
     and accepts_processing(page, visitor, timeline)
-}
-
-// A timeline that keeps the rules matches the plain version's, tick for tick.
-pub proof fn matches_plain(page: Page, plan: Plan, visitor: Visitor, timeline: [Timing]) {
-  require model.is_visit(page, plan, visitor, timeline)
-  claim if plain.load(page, plan, visitor) returns expected { timeline == expected }
-
-  if plain.load(page, plan, visitor) returns expected {
-    model.only_one_visit(page, plan, visitor, timeline, expected)
-  }
 }
 
 fn accepts_requests(page: Page, plan: Plan, visitor: Visitor, timeline: [Timing]) -> Bool {

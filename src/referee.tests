@@ -29,3 +29,9 @@ test "it refuses scripts that overlap, jump the queue or leave the main thread i
   (timeline[2].started, timeline[2].done) = (starts.1, starts.1 + 10)
   expect accepts(page, plan, steady, timeline) == (starts == (37, 47))
 }
+
+test "it refuses a right timeline with a wrong time" {
+  (page, plan) = page_of(["index,document,1000,5,,yes,,", "ad,image,100,9,index,no,,"])
+  (timeline, time) = (plain.load(page, plan, steady), LoadTime(each(24, 25, 26, 45)))
+  expect (confirm(page, plan, steady, timeline, time) is not none) == (time == 25)
+}

@@ -6,10 +6,11 @@ import unicode
 import ./audience { Visitor }
 import ./change { Change }
 import ./lanes
-import ./page { FileId, Page, Plan }
+import ./page { FileId, Page }
+import ./referee { Confirmed }
 import ./search { Advice, Study, Trial }
 import ./slowest
-import ./timeline { Timeline, usable_at }
+import ./timeline { Timeline }
 import ./units { LoadTime, Tick }
 import ./waits { Cause, Wait }
 

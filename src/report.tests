@@ -1,3 +1,5 @@
+import sim
+import tasks
 import ./change { Hint }
 import ./samples { page_of, steady }
 
@@ -45,4 +47,15 @@ test "slow visits are grouped by their chains, commonest first" {
   expect first.contains("app    queue behind ads")
   expect second.starts_with("1 of the 4 slowest visits")
   expect second.contains("photo  download 9,000 bytes, beside ads, app")
+}
+
+test "there's no report if a slow visit's time isn't the plain version's" {
+  (page, plan) = page_of(["index,document,1000,5,,yes,,"])
+  study = Study { page, visitors: List.filled(200, steady), min_gain: 1 }
+  var trial = Trial { plan, times: List.filled(200, 25) }
+  expect chains(study, trial, "today").contains("usable at 25")
+
+  trial.times[137] += 1
+  sim.allow_panics(1)
+  expect tasks.isolated(() => chains(study, trial, "today")) fails tasks.StopReport { .. }
 }

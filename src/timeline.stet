@@ -1,4 +1,5 @@
 // What happened to each file in one visit.
+import ./model
 import ./page { FileId, Page }
 import ./units { LoadTime, Tick }
 
@@ -19,6 +20,10 @@ pub type Timeline = List<Timing>
 
 // Returns the needed file that's done last, or the first listed of several.
 pub fn last_needed(page: Page, timeline: Timeline) -> FileId {
+  require timeline.size == page.files.size
+  claim result < timeline.size and page.files[result].is_needed
+  claim model.is_usable_at(page, timeline, timeline[result].done)
+
   var last: FileId = 0
   for id, file in page.files {
     if file.is_needed and timeline[id].done > timeline[last].done { last = id }
@@ -28,5 +33,7 @@ pub fn last_needed(page: Page, timeline: Timeline) -> FileId {
 }
 
 pub fn usable_at(page: Page, timeline: Timeline) -> LoadTime {
+  claim model.is_usable_at(page, timeline, result)
+
   LoadTime(timeline[last_needed(page, timeline)].done)
 }

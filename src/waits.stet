@@ -1,5 +1,6 @@
 // The chain of waits that decided when one visit became usable.
 import ./page { FileId, Page, document }
+import ./referee { Confirmed }
 import ./timeline { Timeline, last_needed }
 import ./units { Tick }
 
@@ -11,13 +12,14 @@ pub fn Wait.ticks(self) -> Int { @to - @from }
 
 // Returns the waits in order. Each begins where the one before it ends, from the start of the visit
 // until the page is usable.
-pub fn chain(page: Page, timeline: Timeline) -> List<Wait> {
+pub fn chain(visit: Confirmed) -> List<Wait> {
+  page = visit.page
+  timeline = visit.timeline
   var waits = List<Wait>(), next: FileId? = last_needed(page, timeline)
   while next is some(file) {
     timing = timeline[file]
-    ready = max(timing.arrived, timing.discovered)
     waits.push(Wait { file, cause: :processing, from: timing.started, to: timing.done })
-    waits.push(Wait { file, cause: :queue, from: ready, to: timing.started })
+    waits.push(Wait { file, cause: :queue, from: timing.ready(), to: timing.started })
     next = page.files[file].revealed_by
 
     // An early fetch that had arrived by the time it was discovered held nothing up.

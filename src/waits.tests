@@ -1,14 +1,21 @@
 import random
+import ./audience { Visitor }
 import ./lanes
+import ./page { Plan }
 import ./samples { page_of, steady }
 import ./timeline { usable_at }
 
 const index = "index,document,1000,5,,yes,,"
 
+fn chain_of(page: Page, plan: Plan, visitor: Visitor, timeline: Timeline) -> List<Wait> {
+  visit = referee.confirm(page, plan, visitor, timeline, usable_at(page, timeline))
+  chain(visit else panic("the timeline is right"))
+}
+
 fn story(rows: [Str]) -> List<Text> {
   (page, plan) = page_of(rows)
   timeline = lanes.timelines(page, plan, [steady])[0]
-  chain(page, timeline).map(wait => {
+  chain_of(page, plan, steady, timeline).map(wait => {
     "{page.files[wait.file].name} {wait.cause} to {wait.to} {rivals(page, timeline, wait)}"
   })
 }
@@ -49,9 +56,10 @@ test "a chain accounts for every tick of its visit, once" (seed: Int) {
   var rng = random.new(seed)
   size = rng.between(1, 12)
   (page, plan) = samples.any_page(edit rng, size)
-  for timeline in lanes.timelines(page, plan, samples.any_visitors(edit rng, 16)) {
+  visitors = samples.any_visitors(edit rng, 16)
+  for k, timeline in lanes.timelines(page, plan, visitors) {
     var now = 0
-    for wait in chain(page, timeline) {
+    for wait in chain_of(page, plan, visitors[k], timeline) {
       expect now == wait.from < wait.to
       if wait.cause is :queue { expect not rivals(page, timeline, wait).is_empty() }
       now = wait.to
