@@ -154,6 +154,23 @@ pub proof fn only_one_visit(page: Page, plan: Plan, visitor: Visitor, a: [Timing
   prove every id in 0..a.size { a[id] == b[id] }
 }
 
+// The document's first byte comes before any other file is discovered, so an early fetch is early.
+pub proof fn hints_come_first(
+  page: Page,
+  plan: Plan,
+  visitor: Visitor,
+  timeline: [Timing],
+  id: Size,
+) {
+  require is_visit(page, plan, visitor, timeline), id < timeline.size
+  decreases id
+  claim id == document or timeline[document].first_byte < timeline[id].discovered
+
+  if page.files[id].revealed_by is some(parent) {
+    hints_come_first(page, plan, visitor, timeline, parent)
+  }
+}
+
 // No two files have the main thread at once.
 pub proof fn one_job_at_a_time(
   page: Page,
