@@ -10,7 +10,18 @@ fn Hint.applied_to(self, fetch: Fetch) -> Fetch {
   Fetch { priority: @priority else fetch.priority, is_early: @is_early else fetch.is_early }
 }
 
+// Says that the change's files get what its hint names, and that nothing else differs.
+pub spec fn Change.turns(self, before: Plan, after: Plan) -> Bool {
+  before.size == after.size and every id in 0..after.size {
+    hint = if @files.has(id) { @hint } else { Hint {} }
+    after[id].priority == (hint.priority else before[id].priority)
+      and after[id].is_early == (hint.is_early else before[id].is_early)
+  }
+}
+
 pub fn Change.applied_to(self, take plan: Plan) -> Plan {
+  claim @turns(old plan, result)
+
   for id in @files { plan[id] = @hint.applied_to(plan[id]) }
   plan
 }

@@ -96,9 +96,3 @@ pub fn Draft.delays_a_slow_visit(self, today: [LoadTime]) -> Bool {
 
   false
 }
-
-// Loads the rest of the visits, and returns everyone's time.
-pub fn Draft.complete(edit self, loader: Loader) -> List<LoadTime> {
-  @load(loader, loader.visits_where(visit => @times[visit] == not_loaded))
-  @times
-}

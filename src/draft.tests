@@ -17,7 +17,7 @@ test "a draft judges a plan as the times of all its visits would" (seed: Int) {
 
   (loader, last) = (Loader(page, visitors), Draft.of_all(plans[1], before))
   (total, keeps_ranks) = (slowest.total_time(after), slowest.keeps_ranks(before, after))
-  var draft = Draft.of(loader, plans[2], last.suspects(loader), so_far => {
+  draft = Draft.of(loader, plans[2], last.suspects(loader), so_far => {
     so_far.total_time() > total or (keeps_ranks and so_far.raises_a_rank(last))
   }) else panic("an unfinished draft looks no worse than the plan is")
 
@@ -26,5 +26,5 @@ test "a draft judges a plan as the times of all its visits would" (seed: Int) {
   expect draft.delays_a_slow_visit(today) != slowest.is_spared(today, after)
   expect Draft.of(loader, plans[2], last.suspects(loader), so_far => so_far.total_time() >= total)
     is none
-  expect draft.complete(loader) == after
+  expect loader.all_times(plans[2]) == after
 }

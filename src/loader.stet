@@ -47,6 +47,15 @@ pub fn Loader.times(self, plan: Plan, visits: [VisitId]) -> List<LoadTime> {
   times
 }
 
+// Returns everyone's time, in the visitors' order.
+pub fn Loader.all_times(self, plan: Plan) -> List<LoadTime> {
+  claim result.size == @visitors.size
+
+  var times = List.filled(@visitors.size, LoadTime(0))
+  for at, time in @times(plan, @by_likeness) { times[@by_likeness[at]] = time }
+  times
+}
+
 pub data Run { plan: read Plan, visits: [VisitId] }
 
 // Returns the times of each run in turn. Together they should have about `batch_size` visits.

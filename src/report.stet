@@ -9,7 +9,7 @@ import ./lanes
 import ./page { FileId, Page }
 import ./referee { Confirmed }
 import ./search { Advice, Study, Trial }
-import ./slowest
+import ./slowest { percentile }
 import ./timeline { Timeline }
 import ./units { LoadTime, Tick }
 import ./waits { Cause, Wait }
@@ -48,13 +48,6 @@ fn labeled_trials(advice: Advice) -> List<(Text, Trial)> {
   if not advice.steps.is_empty() { trials.push(("changed", advice.outcome())) }
   trials
 }
-
-// The least time that at least this share of the visits are within.
-fn percentile(times: [LoadTime], percent: Int) -> Tick {
-  slowest.in_order(times)[max((times.size * percent).ceil_div(100), 1) - 1]
-}
-
-fn slow_average(times: [LoadTime]) -> Tick { slowest.total_time(times) / times.size.ceil_div(10) }
 
 table Column | title: Str | percent: Int {
   fastest    | "fastest"  | 0
@@ -126,7 +119,7 @@ fn changes(study: Study, advice: Advice) -> Text {
   }
 
   var rows: List<List<Text>> = [["step", "slowest tenth", "gain", "median", "change"]]
-  var before = slow_average(advice.today.times)
+  var before = slowest.average(advice.today.times)
   rows.push([
     "",
     before.with_commas(),
@@ -135,7 +128,7 @@ fn changes(study: Study, advice: Advice) -> Text {
     "as it is today",
   ])
   for index, step in advice.steps {
-    after = slow_average(step.trial.times)
+    after = slowest.average(step.trial.times)
     rows.push([
       "{index + 1}",
       after.with_commas(),

@@ -27,16 +27,33 @@ pub data Trial { plan: Plan, times: List<LoadTime> }
 // A change, and the outcome of it and all the changes before it.
 pub data Step { change: Change, trial: Trial }
 
-pub type Advice { pub readonly today: Trial, pub readonly steps: List<Step> }
+pub type Advice {
+  pub readonly min_gain: PositiveAmount,
+  pub readonly today: Trial,
+  pub readonly steps: List<Step>,
+}
+  claim @today.times.size > 0
   // Nobody who's in the slowest tenth, today or after a step, is slower than today.
   claim every step in @steps { spares(@today.times, step.trial.times) }
   // No step gives back any of what the slowest tenth had before it.
-  claim every i in 0..@steps.size {
-    slowest.no_rank_rises(
-      if i == 0 { @today.times } else { @steps[i - 1].trial.times },
-      @steps[i].trial.times,
-    )
+  claim every i, step in @steps {
+    slowest.no_rank_rises(trial_before(@today, @steps, i).times, step.trial.times)
   }
+  // Each step takes at least the least gain off the slowest tenth's average.
+  claim every i, step in @steps {
+    slowest.exact_average(step.trial.times)
+      <= slowest.exact_average(trial_before(@today, @steps, i).times) - @min_gain
+  }
+  // Each step's plan is the one before it, with just the change that it names.
+  claim every i, step in @steps {
+    step.change.turns(trial_before(@today, @steps, i).plan, step.trial.plan)
+  }
+
+spec fn trial_before(today: Trial, steps: [Step], i: Int) -> Trial {
+  require 0 <= i <= steps.size
+
+  if i == 0 { today } else { steps[i - 1].trial }
+}
 
 spec fn spares(before: [LoadTime], after: [LoadTime]) -> Bool {
   before.size == after.size and every visit in 0..after.size {
@@ -50,8 +67,42 @@ pub fn Advice.outcome(self) -> read Trial {
   if @steps.last() is some(step) { step.trial } else { @today }
 }
 
-fn Advice.allows(self, trial: Trial) -> Bool {
-  is_spared(@today.times, trial.times) and slowest.keeps_ranks(@outcome().times, trial.times)
+// What a step has to take off the slowest tenth's total time.
+fn Advice.least_gain(self) -> Int { @min_gain * @today.times.size.ceil_div(10) }
+
+fn Advice.gain(self, step: Step) -> Int {
+  slowest.total_time(@outcome().times) - slowest.total_time(step.trial.times)
+}
+
+spec fn Advice.is_worth_taking(self, step: Step) -> Bool {
+  (before, after) = (trial_before(@today, @steps, @steps.size).times, step.trial.times)
+  slowest.exact_total(before) - slowest.exact_total(after) >= @min_gain * before.size.ceil_div(10)
+    and spares(@today.times, after)
+    and slowest.no_rank_rises(before, after)
+}
+
+fn Advice.allows(self, step: Step) -> Bool {
+  claim result == @is_worth_taking(step)
+
+  @gain(step) >= @least_gain()
+    and is_spared(@today.times, step.trial.times)
+    and slowest.keeps_ranks(@outcome().times, step.trial.times)
+}
+
+fn Advice.add(edit self, take step: Step) {
+  proved require @is_worth_taking(step) and step.change.turns(@outcome().plan, step.trial.plan)
+  claim @steps == old @steps + [old step]
+
+  proof slowest.average_falls(@outcome().times, step.trial.times, @min_gain)
+  @steps.push(step)
+}
+
+fn Trial.of(loader: Loader, take plan: Plan) -> Trial {
+  Trial { times: loader.all_times(plan), plan }
+}
+
+fn Advice.step(self, loader: Loader, change: Change) -> Step {
+  Step { change, trial: Trial.of(loader, change.applied_to(@outcome().plan)) }
 }
 
 // What the search for one step starts from.
@@ -59,7 +110,6 @@ type Search {
   loader: read Loader,
   advice: read Advice,
   current: read Draft,  // Of the advice's outcome.
-  least_gain: Int,
 }
 
 // A change that does no harm, and the plan that it leads to.
@@ -121,7 +171,7 @@ fn Contest.would_lead(self, merit: Merit) -> Bool {
 // What a change has to gain to be worth making, and to draw level with the leader.
 fn Search.gain_needed(self, contest: Contest, id: Size) -> Int {
   score = if contest.leader is some((best, _)) { best.score } else { 0 }
-  max(@least_gain, score.ceil_div(contest.factor(id)))
+  max(@advice.least_gain(), score.ceil_div(contest.factor(id)))
 }
 
 // Screens these prospects to the end, and tries the ones that could still take the lead.
@@ -157,21 +207,31 @@ fn Search.next(self) -> Proposal? {
   if merit.is_group { @trimmed(winner) } else { winner }
 }
 
+// Finds the best next change by shortcuts, none of which is proved.
+fn Advice.shortcut(self, loader: Loader) -> Change? {
+  current = Draft.of_all(@outcome().plan, @outcome().times)
+  Search { loader, advice: self, current }.next()?.change
+}
+
 // This ends because each step lowers the slowest tenth's total time.
 pub fn Study.advise(self, plan: Plan) -> Advice {
-  loader = Loader(@page, @visitors)
-  times = loader.times(plan, List.filled_by(@visitors.size, visit => VisitId(visit)))
-  least_gain = @min_gain * @visitors.size.ceil_div(10)
-  var current = Draft.of_all(plan, times)
-  var advice = Advice { today: Trial { plan, times }, steps: [] }
-  loop {
-    search = Search { loader, advice, current, least_gain }
-    Proposal { change, draft } = search.next() else return advice
-    current = draft
-    trial = Trial { times: current.complete(loader), plan: current.plan }
+  claim result.min_gain == @min_gain and result.today.plan == plan
 
-    // The search takes shortcuts that aren't proved, so the proved rule has the last word.
-    if not advice.allows(trial) { panic("a draft judges a plan as all of its visits would") }
-    advice.steps.push(Step { change, trial })
+  // The times that each step was judged by are the loader's, for that step's plan and everyone.
+  claim result.today.times == Loader(@page, @visitors).all_times(plan)
+  claim every step in result.steps {
+    step.trial.times == Loader(@page, @visitors).all_times(step.trial.plan)
   }
+
+  loader = Loader(@page, @visitors)
+  var advice = Advice { min_gain: @min_gain, today: Trial.of(loader, plan), steps: [] }
+  while advice.shortcut(loader) is some(change) {
+    invariant every step in advice.steps { step.trial.times == loader.all_times(step.trial.plan) }
+
+    step = advice.step(loader, change)
+    if not advice.allows(step) { panic("a draft judges a plan as all of its visits would") }
+    advice.add(step)
+  }
+
+  advice
 }

@@ -109,7 +109,7 @@ test "its first step is the same for many visitors too" (seed: Int) {
 // The search without its shortcuts.
 fn Study.plain_steps(self, plan: Plan, most_steps: Int) -> List<Step> {
   today = Trial { plan, times: lanes.usable_times(@page, plan, @visitors) }
-  var advice = Advice { today, steps: [] }
+  var advice = Advice { min_gain: @min_gain, today, steps: [] }
   while advice.steps.size < most_steps and @plain_next(advice) is some(step) {
     advice.steps.push(step)
   }
@@ -121,12 +121,13 @@ fn Study.plain_next(self, advice: Advice) -> Step? {
   plan = advice.outcome().plan
   least_gain = @min_gain * @visitors.size.ceil_div(10)
   single = @plain_best(advice, change.of_one_file(plan), least_gain)
-  group_gain = single.map(step => 4 * advice.gain(step)) else least_gain
+  group_gain = single.map(step => 4 * advice.plain_gain(step)) else least_gain
   var group = @plain_best(advice, change.of_groups(@page, plan), group_gain) else return single
   for left_out in copy group.change.files {
     files = group.change.files.filter(id => id != left_out)
     smaller = @plain_step(advice, Change { ..group.change, files })
-    if advice.gain(smaller) >= advice.gain(group) and advice.allows(smaller.trial) {
+    if advice.plain_gain(smaller) >= advice.plain_gain(group)
+        and advice.is_harmless(smaller.trial) {
       group = smaller
     }
   }
@@ -138,8 +139,11 @@ fn Study.plain_next(self, advice: Advice) -> Step? {
 fn Study.plain_best(self, advice: Advice, changes: [Change], least_gain: Int) -> Step? {
   slow_visits = slowest.tenth(advice.outcome().times)
   steps = changes.map(change => @plain_step(advice, change))
-  allowed = steps.filter(step => advice.gain(step) >= least_gain and advice.allows(step.trial))
-  allowed.min_by(step => (-advice.gain(step), slow_visits.sum(visit => step.trial.times[visit])))
+  allowed =
+    steps.filter(step => advice.plain_gain(step) >= least_gain and advice.is_harmless(step.trial))
+  allowed.min_by(
+    step => (-advice.plain_gain(step), slow_visits.sum(visit => step.trial.times[visit]))
+  )
 }
 
 fn Study.plain_step(self, advice: Advice, change: Change) -> Step {
@@ -147,6 +151,10 @@ fn Study.plain_step(self, advice: Advice, change: Change) -> Step {
   Step { change, trial: Trial { times: lanes.usable_times(@page, plan, @visitors), plan } }
 }
 
-fn Advice.gain(self, step: Step) -> Int {
+fn Advice.plain_gain(self, step: Step) -> Int {
   slowest.total_time(@outcome().times) - slowest.total_time(step.trial.times)
+}
+
+fn Advice.is_harmless(self, trial: Trial) -> Bool {
+  is_spared(@today.times, trial.times) and slowest.keeps_ranks(@outcome().times, trial.times)
 }

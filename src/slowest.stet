@@ -1,7 +1,7 @@
 // The slowest tenth of visits, and the rule that protects it. A list of times has one for each
 // visitor, always in the same order.
 import sorted/numbers
-import ./units { LoadTime }
+import ./units { LoadTime, Tick }
 
 // A time is in the slowest tenth if fewer than a tenth of the visits took longer. So visits that
 // tie are all in it or all out of it.
@@ -73,6 +73,18 @@ pub fn keeps_ranks(before: [LoadTime], after: [LoadTime]) -> Bool {
   true
 }
 
+// The least time that at least this share of the visits are within.
+pub fn percentile(times: [LoadTime], percent: Int) -> Tick {
+  require not times.is_empty(), 0 <= percent <= 100
+
+  in_order(times)[max((times.size * percent).ceil_div(100), 1) - 1]
+}
+
+pub proof fn no_percentile_rises(before: List<LoadTime>, after: List<LoadTime>, percent: Int) {
+  require no_rank_rises(before, after), not after.is_empty(), 90 <= percent <= 100
+  claim percentile(after, percent) <= percentile(before, percent)
+}
+
 // The least time that's in the slowest tenth.
 pub fn least_slow(times: [LoadTime]) -> LoadTime {
   require not times.is_empty()
@@ -94,7 +106,34 @@ pub fn tenth(times: [LoadTime]) -> List<Size> {
   visits
 }
 
+pub spec fn exact_total(times: [LoadTime]) -> Int {
+  times.sorted()[9 * times.size / 10..].sum(time => Int(time))
+}
+
+// The slowest tenth's average, rounded down.
+pub spec fn exact_average(times: [LoadTime]) -> Int {
+  exact_total(times) / max(times.size - 9 * times.size / 10, 1)
+}
+
+pub proof fn average_falls(before: [LoadTime], after: [LoadTime], gain: Int) {
+  require before.size == after.size > 0
+  require exact_total(before) - exact_total(after) >= gain * before.size.ceil_div(10)
+  claim exact_average(after) <= exact_average(before) - gain
+
+  prove before.size.ceil_div(10) == max(before.size - 9 * before.size / 10, 1)
+  prove exact_total(after) >= 0 and exact_total(before) >= 0
+}
+
+pub fn average(times: [LoadTime]) -> Int {
+  require not times.is_empty()
+  claim result == exact_average(times)
+
+  total_time(times) / times.size.ceil_div(10)
+}
+
 pub fn total_time(times: [LoadTime]) -> Int {
+  claim result == exact_total(times)
+
   in_order(times).last_items(times.size.ceil_div(10)).sum(time => Int(time))
 }
 
