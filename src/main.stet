@@ -21,7 +21,7 @@ data Options {
   seed: Int = 1,                    // draw different visitors
   // the least that a change has to take off the slowest tenth's average
   min_gain: PositiveAmount = 10,
-  check: Bool,  // also run the plain version on every visit that's reported, which is slow
+  check: Bool,  // also repeat the search and its visits with no shortcuts, which is slow
 }
 
 Options is cli.Cli { page as "PAGE", min_gain as "--min-gain MS" }
@@ -33,11 +33,15 @@ fn parse_file<T: Owned, E: Shown>(file: cli.File, parse: fn(Str) -> T fails E) -
   parse(text) catch e { fail Failure.bad_input("{file}: {e}") }
 }
 
-fn check_times(study: Study, advice: Advice) {
+fn check(study: Study, advice: Advice) {
   count = audit.mismatches(study, advice.today)
     + advice.steps.sum(step => audit.mismatches(study, step.trial))
   if count > 0 {
     fail Failure.mismatch("the plain version disagrees on {count} of the visits")
+  }
+
+  if not study.shortcuts_lose_nothing(advice.today.plan) {
+    fail Failure.mismatch("trying every change on every visitor leads to other steps")
   }
 }
 
@@ -59,7 +63,7 @@ fn run(options: Options) {
   advice = study.advise(plan)
 
   // This goes first, since the report would panic at some of the differences that it looks for.
-  if options.check { check_times(study, advice) }
+  if options.check { check(study, advice) }
   var output = report.of(study, advice)
   if options.check {
     output.add(

@@ -1,4 +1,6 @@
 // Finds the changes that help the slowest tenth of visits most, one after another.
+part full_search
+
 import ./audience { Visitor }
 import ./change { Change }
 import ./draft { Draft, Suspects }
@@ -63,6 +65,12 @@ spec fn spares(before: [LoadTime], after: [LoadTime]) -> Bool {
   }
 }
 
+fn Advice.new(loader: Loader, plan: Plan, min_gain: PositiveAmount) -> Advice {
+  require not loader.visitors.is_empty()
+
+  Advice { min_gain, today: Trial.of(loader, plan), steps: [] }
+}
+
 pub fn Advice.outcome(self) -> read Trial {
   if @steps.last() is some(step) { step.trial } else { @today }
 }
@@ -70,13 +78,19 @@ pub fn Advice.outcome(self) -> read Trial {
 // What a step has to take off the slowest tenth's total time.
 fn Advice.least_gain(self) -> Int { @min_gain * @today.times.size.ceil_div(10) }
 
+spec fn Advice.exact_gain(self, step: Step) -> Int {
+  slowest.exact_total(@outcome().times) - slowest.exact_total(step.trial.times)
+}
+
 fn Advice.gain(self, step: Step) -> Int {
+  claim result == @exact_gain(step)
+
   slowest.total_time(@outcome().times) - slowest.total_time(step.trial.times)
 }
 
 spec fn Advice.is_worth_taking(self, step: Step) -> Bool {
   (before, after) = (trial_before(@today, @steps, @steps.size).times, step.trial.times)
-  slowest.exact_total(before) - slowest.exact_total(after) >= @min_gain * before.size.ceil_div(10)
+  @exact_gain(step) >= @min_gain * before.size.ceil_div(10)
     and spares(@today.times, after)
     and slowest.no_rank_rises(before, after)
 }
@@ -97,11 +111,22 @@ fn Advice.add(edit self, take step: Step) {
   @steps.push(step)
 }
 
+spec fn Advice.is_true_to_its_change(self, loader: Loader, step: Step) -> Bool {
+  step.change.turns(@outcome().plan, step.trial.plan)
+    and step.trial.times == loader.all_times(step.trial.plan)
+}
+
+spec fn Advice.may_follow(self, loader: Loader, step: Step) -> Bool {
+  @is_worth_taking(step) and @is_true_to_its_change(loader, step)
+}
+
 fn Trial.of(loader: Loader, take plan: Plan) -> Trial {
   Trial { times: loader.all_times(plan), plan }
 }
 
 fn Advice.step(self, loader: Loader, change: Change) -> Step {
+  claim result.change == change and @is_true_to_its_change(loader, result)
+
   Step { change, trial: Trial.of(loader, change.applied_to(@outcome().plan)) }
 }
 
@@ -213,6 +238,15 @@ fn Advice.shortcut(self, loader: Loader) -> Change? {
   Search { loader, advice: self, current }.next()?.change
 }
 
+// The proved rule has the last word. If the shortcuts have slipped, that costs time and not the
+// report.
+fn Advice.checked_step(self, loader: Loader, change: Change) -> Step? {
+  claim if result is some(step) { @may_follow(loader, step) }
+
+  step = @step(loader, change)
+  if @allows(step) { step } else { @next_step(loader) }
+}
+
 // This ends because each step lowers the slowest tenth's total time.
 pub fn Study.advise(self, plan: Plan) -> Advice {
   claim result.min_gain == @min_gain and result.today.plan == plan
@@ -224,12 +258,11 @@ pub fn Study.advise(self, plan: Plan) -> Advice {
   }
 
   loader = Loader(@page, @visitors)
-  var advice = Advice { min_gain: @min_gain, today: Trial.of(loader, plan), steps: [] }
+  var advice = Advice(loader, plan, @min_gain)
   while advice.shortcut(loader) is some(change) {
     invariant every step in advice.steps { step.trial.times == loader.all_times(step.trial.plan) }
 
-    step = advice.step(loader, change)
-    if not advice.allows(step) { panic("a draft judges a plan as all of its visits would") }
+    step = advice.checked_step(loader, change) else break
     advice.add(step)
   }
 

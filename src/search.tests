@@ -99,14 +99,32 @@ fn Study.plain_times(self, plan: Plan) -> List<LoadTime> {
 test "the search finds the same steps as trying each change on every visitor" (seed: Int) {
   (study, plan) = any_study(seed)
   expect study.advise(plan).steps == study.plain_steps(plan, Int.max_value())
+  expect study.shortcuts_lose_nothing(plan)
 }
 
 test "its first step is the same for many visitors too" (seed: Int) {
   (study, plan) = any_study(seed, most_visitors: 320)
-  expect study.advise(plan).steps.first_items(1) == study.plain_steps(plan, 1)
+  expected = study.plain_steps(plan, 1)
+  expect study.advise(plan).steps.first_items(1) == expected
+
+  // `advise` would make up for some slips, so the shortcuts are also asked directly.
+  loader = Loader(study.page, study.visitors)
+  expect Advice(loader, plan, study.min_gain).shortcut(loader) == expected.first()?.change
 }
 
-// The search without its shortcuts.
+test "if the shortcuts name a change that isn't allowed, the best one is taken instead" {
+  (page, plan) = page_of([index, "a,script,500,7,index,yes,,", "ad,image,9000,0,index,no,low,"])
+  study = Study { page, visitors: [steady], min_gain: each(1, 1000) }
+  harmful = Change { files: [2], hint: Hint { priority: :high } }
+  useless = Change { files: [2], hint: Hint { priority: :low } }
+  loader = Loader(study.page, study.visitors)
+  step = Advice(loader, plan, study.min_gain).checked_step(loader, each(harmful, useless))
+  expect step == study.plain_steps(plan, 1).first()
+  expect (step is none) == (study.min_gain == 1000)
+}
+
+// The search without its shortcuts. Unlike full_search.stet, it shares neither the search's loader
+// nor its rule for a step.
 fn Study.plain_steps(self, plan: Plan, most_steps: Int) -> List<Step> {
   today = Trial { plan, times: lanes.usable_times(@page, plan, @visitors) }
   var advice = Advice { min_gain: @min_gain, today, steps: [] }
