@@ -26,3 +26,15 @@ test "a large file that isn't needed only counts for its share" {
   expect lanes.usable_times(page, plan, [steady]) == [1756]
   expect latest(page, plan).for_visitor(steady) == 1766
 }
+
+test "the bounds hold on longer pages, and for numbers of any magnitude" (seed: Int) {
+  var rng = random.new(seed)
+  size = samples.any_magnitude(edit rng, 60)
+  (small_page, plan) = samples.any_page(edit rng, size)
+  page = samples.scaled_up(edit rng, small_page)
+  visitors = samples.visitors_of_any_magnitude(edit rng, page, 16)
+  (least, most) = (soonest(page, plan), latest(page, plan))
+  for at, time in lanes.usable_times(page, plan, visitors) {
+    expect least.for_visitor(visitors[at]) <= time <= most.for_visitor(visitors[at])
+  }
+}

@@ -66,3 +66,12 @@ test "every visit keeps the rules, and ends within its bound" (seed: Int) {
     expect timeline.all(timing => timing.done <= longest_visit(page, visitors[k]))
   }
 }
+
+test "they match for numbers of any magnitude" (seed: Int) {
+  var rng = random.new(seed)
+  size = rng.between(1, 30)
+  (small_page, plan) = samples.any_page(edit rng, size)
+  page = samples.scaled_up(edit rng, small_page)
+  visitors = samples.visitors_of_any_magnitude(edit rng, page, width)
+  expect usable_times(page, plan, visitors) == laws.confirmed_times(page, plan, visitors)
+}

@@ -1,7 +1,19 @@
 // What has to be true of any visit, checked from its timeline alone and not by simulating it again.
 import ./audience { Visitor }
+import ./lanes
 import ./page { Page, Plan }
-import ./timeline { Timeline }
+import ./referee
+import ./timeline { Timeline, usable_at }
+import ./units { LoadTime }
+
+// Returns the plain version's times, even for visits that are too long to step through.
+pub fn confirmed_times(page: Page, plan: Plan, visitors: [Visitor]) -> List<LoadTime> {
+  lanes.map_timelines(page, plan, visitors, (at, timeline) => {
+    time = usable_at(page, timeline)
+    expect referee.confirm(page, plan, visitors[at], timeline, time) is not none
+    time
+  })
+}
 
 pub fn check_visit(page: Page, plan: Plan, visitor: Visitor, timeline: Timeline) {
   check_order(page, plan, visitor, timeline)

@@ -1,8 +1,10 @@
 // Pages and visitors for the other tests.
 import random
 import ./audience { Slowdown, Visitor }
+import ./lanes
 import ./page { Fetch, File, Kind, Page, Plan, Priority }
 import ./page_csv
+import ./units { max_amount }
 
 // Reads rows that have every column.
 pub fn page_of(rows: [Str]) -> (Page, Plan) {
@@ -76,4 +78,40 @@ pub fn any_visitors(edit rng: random.Rng, count: Size) -> List<Visitor> {
     round_trip: any_amount(edit rng, 12),
     slowdown: Slowdown.units(50 + any_amount(edit rng, 300)),
   })
+}
+
+// Every number of bits is as likely, and powers of two and their neighbors are favored.
+pub fn any_magnitude(edit rng: random.Rng, most: Int) -> Int {
+  power = 1 << rng.below(u64(most).bit_width())
+  number = if rng.chance(0.3) { power + rng.between(-2, 2) } else { power + rng.below(power) }
+  number.clamp(1, most)
+}
+
+// Gives a page's files sizes and costs of any magnitude. Those that are 0 stay so.
+pub fn scaled_up(edit rng: random.Rng, page: Page) -> Page {
+  most_bytes = any_magnitude(edit rng, max_amount / page.files.size)
+  most_cost = any_magnitude(edit rng, 100_000)
+  var files = copy page.files
+  for edit file in files {
+    if file.bytes > 0 { file.bytes = any_magnitude(edit rng, most_bytes) }
+    if file.cost > 0 { file.cost = any_magnitude(edit rng, most_cost) }
+  }
+
+  Page { files }
+}
+
+// Draws from all the visitors that the command accepts for this page.
+pub fn visitors_of_any_magnitude(edit rng: random.Rng, page: Page, count: Size) -> List<Visitor> {
+  var visitors = List<Visitor>()
+  while visitors.size < count {
+    visitor = Visitor {
+      kbps: any_magnitude(edit rng, max_amount),
+      round_trip: any_magnitude(edit rng, max_amount) - 1,
+      slowdown: Slowdown.units(any_magnitude(edit rng, 100_000_000)),
+    }
+
+    if lanes.can_load(page, visitor) { visitors.push(visitor) }
+  }
+
+  visitors
 }
