@@ -44,9 +44,11 @@ type Shift = Int where 0 <= it < 32
 const min_place_bits = 9
 const max_place_bits = 14
 
+pub type PlaceBits = Int where min_place_bits <= it < 32
+
 // Where the fields are, since each is only as wide as the page needs.
 pub data Format {
-  place_bits: Shift,
+  place_bits: PlaceBits,
   place_mask: u32,
   tail_mask: u32,
   cost_shift: Shift,
@@ -74,8 +76,9 @@ pub type Catalog {
 }
 
 // Returns none for a page that events can't describe. That's one with an empty file, one in which a
-// font or an image reveals a file, or one whose numbers don't fit.
-pub fn Catalog.of(page: Page) -> Catalog? {
+// font or an image reveals a file, or one whose numbers don't fit. Tests ask for more place bits,
+// to bring the limit on a lane's counts down to where short visits reach it.
+pub fn Catalog.of(page: Page, least_place_bits: PlaceBits = min_place_bits) -> Catalog? {
   files = page.files[..]
   uses_main_thread = files.map(file => file.kind.uses_main_thread)
   if files.any(file => file.bytes == 0 or not uses_main_thread[file.revealed_by else document]) {
@@ -85,10 +88,11 @@ pub fn Catalog.of(page: Page) -> Catalog? {
   revealers = List.filled_by(files.size, id => FileId(id)).filter(id => uses_main_thread[id])
   first_arrival = first_revealed_wave + revealers.size
   tails = tails_of(files)
-  place_bits = max(bits_for([most_events(files.size, revealers.size)]), min_place_bits)
+  event_bits = bits_for([most_events(files.size, revealers.size)])
+  place_bits = max(event_bits, least_place_bits)
   (tail_bits, cost_bits) = (bits_for(tails), bits_for(revealers.map(id => Int(files[id].cost))))
   wave_shift = tail_shift + tail_bits + cost_bits
-  if place_bits > max_place_bits or wave_shift + bits_for([first_arrival]) > 32 { return none }
+  if event_bits > max_place_bits or wave_shift + bits_for([first_arrival]) > 32 { return none }
 
   var catalog = Catalog {
     format: Format {
