@@ -24,3 +24,8 @@ make_page 9 150 40000 30
 check --visitors 50 --min-gain 200
 "$PROGRAM" page.csv > out
 grep -q 'Recommended changes' out
+
+# A homepage of the size that the search was tuned for, against trying every change on everyone.
+printf '%s\n' $header mobile,1,20000,200000,5,60,0.2,1 > mix.csv
+make_marketplace 1 300 5000000 12
+check --connections mix.csv --visitors 700 --min-gain 1

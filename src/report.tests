@@ -1,7 +1,11 @@
+import random
 import sim
 import tasks
 import ./change { Hint }
+import ./page { Fetch, Plan, Priority }
+import ./plain
 import ./samples { page_of, steady }
+import ./timeline { usable_at }
 
 test "percentiles are times that visits really took" {
   times = List.filled_by(200, index => LoadTime(200 - index))
@@ -58,4 +62,47 @@ test "there's no report if a slow visit's time isn't the plain version's" {
   trial.times[137] += 1
   sim.allow_panics(1)
   expect tasks.isolated(() => chains(study, trial, "today")) fails tasks.StopReport { .. }
+}
+
+test "making each change as it's printed gives the times that are printed beside it" (seed: Int) {
+  var rng = random.new(seed)
+  (size, count) = (rng.between(2, 7), rng.between(1, 25))
+  (page, today) = samples.any_kind_of_page(edit rng, size)
+  study = Study { page, visitors: samples.any_visitors(edit rng, count), min_gain: 1 }
+  advice = study.advise(today)
+  lines = changes(study, advice).lines()
+  if advice.steps.is_empty() { return }
+
+  // A title, a header and today's row come first.
+  expect lines.size == 3 + advice.steps.size
+  var plan = copy today, before = plain_figures(study, today).0
+  for index, line in lines[3..] {
+    [step, average, gain, median, ..] =
+      line.replace(",", "").words().map(word => word.to_int()) else panic("a row has five cells")
+    follow(line, page, edit plan)
+    (after, middle) = plain_figures(study, plan)
+    expect step == index + 1 and average == after and gain == before - after and median == middle
+    expect after < before
+    before = after
+  }
+}
+
+// Does what a line such as "f1, f2: fetch early, low priority" says.
+fn follow(line: Str, page: Page, edit plan: [Fetch]) {
+  for id, file in page.files {
+    if not (line.contains(" {file.name},") or line.contains(" {file.name}:")) { continue }
+    if line.contains(" early") { plan[id].is_early = not line.contains("stop") }
+    for priority in Priority.all {
+      if line.contains("{priority} priority") { plan[id].priority = priority }
+    }
+  }
+}
+
+// Returns the slowest tenth's average and the median.
+fn plain_figures(study: Study, plan: Plan) -> (Int, Int) {
+  times = study.visitors
+    .map(visitor => Int(usable_at(study.page, plain.load(study.page, plan, visitor))))
+    .sorted()
+  tenth = times.size.ceil_div(10)
+  (times.last_items(tenth).sum() / tenth, times[(times.size - 1) / 2])
 }

@@ -112,6 +112,16 @@ test "its first step is the same for many visitors too" (seed: Int) {
   expect Advice(loader, plan, study.min_gain).shortcut(loader) == expected.first()?.change
 }
 
+test "the shortcuts lose nothing on longer pages, or for numbers of any magnitude" (seed: Int) {
+  var rng = random.new(seed)
+  (size, count) = (rng.between(2, 14), rng.between(1, 16))
+  (small_page, plan) = samples.any_kind_of_page(edit rng, size)
+  page = samples.scaled_up(edit rng, small_page)
+  visitors = samples.visitors_of_any_magnitude(edit rng, page, count)
+  study = Study { page, visitors, min_gain: samples.any_magnitude(edit rng, 1000) }
+  expect study.shortcuts_lose_nothing(plan)
+}
+
 test "if the shortcuts name a change that isn't allowed, the best one is taken instead" {
   (page, plan) = page_of([index, "a,script,500,7,index,yes,,", "ad,image,9000,0,index,no,low,"])
   study = Study { page, visitors: [steady], min_gain: each(1, 1000) }

@@ -1,0 +1,22 @@
+#!/bin/sh
+# Compares the built program's search with trying every change on every visitor, on pages that are
+# too large for the other tests.
+set -e
+. "$(dirname "$0")/helpers.sh"
+
+# The slowest tenth is slow for three different reasons, so a change often helps only part of it.
+printf '%s\n' $header narrow,1,3000,9000,2,10,0.5,1 far,1,30000,90000,40,160,0.5,1 \
+  weak,1,30000,90000,2,10,3,9 > mix.csv
+
+for seed in 1 2 3 4; do
+  # It fills several batches of lanes.
+  make_marketplace "$seed" 24 200000 30
+  check --connections mix.csv --visitors 1500 --seed "$seed" --min-gain 1
+
+  # Images reveal files here, so lanes.stet does the work.
+  make_page "$seed" 20 20000 12
+  check --connections mix.csv --visitors 101 --seed "$seed" --min-gain 1
+done
+
+make_marketplace 5 150 400000 12
+check --connections mix.csv --visitors 200 --min-gain 1
