@@ -22,7 +22,7 @@ pub type Event = u64
 pub const priority_mask: u32 = 3
 pub const comes_twice: u32 = 4  // Two events have this file, and the later one queues it.
 pub const has_wave: u32 = 8
-pub const tail_shift = 4
+const tail_shift = 4
 
 // This ends a list. It also stands for an event that's more rounds away than a link can say.
 const no_link = u32.max_value()
@@ -47,13 +47,45 @@ const max_place_bits = 14
 pub type PlaceBits = Int where min_place_bits <= it < 32
 
 // Where the fields are, since each is only as wide as the page needs.
-pub data Format {
-  place_bits: PlaceBits,
-  place_mask: u32,
-  tail_mask: u32,
+pub type Format {
+  pub readonly place_bits: PlaceBits,
+  pub readonly place_mask: u32,
+  pub readonly tail_mask: u32,
+  pub readonly cost_mask: u32,
   cost_shift: Shift,
-  cost_mask: u32,
   wave_shift: Shift,
+}
+  // No two fields overlap.
+  claim tail_shift <= @cost_shift <= @wave_shift
+  claim @place_mask == (1 << @place_bits) - 1
+  claim @tail_mask == (1 << (@cost_shift - tail_shift)) - 1
+  claim @cost_mask == (1 << (@wave_shift - @cost_shift)) - 1
+
+pub inline fn Format.wave_in(self, payload: u32) -> u32 { payload >> @wave_shift }
+pub inline fn Format.cost_in(self, payload: u32) -> u32 { (payload >> @cost_shift) & @cost_mask }
+pub inline fn Format.tail_in(self, payload: u32) -> u32 { (payload >> tail_shift) & @tail_mask }
+
+// One is kept back, so that no payload looks like an empty queue's key.
+spec fn Format.wave_limit(self) -> Int { Int(u32.max_value() >> @wave_shift) }
+
+fn Format.payload(self, wave: u32, cost: u32, tail: u32, priority: Priority) -> u32 {
+  proved require wave < @wave_limit() and cost <= @cost_mask and tail <= @tail_mask
+  claim @wave_in(result) == wave and @cost_in(result) == cost and @tail_in(result) == tail
+  claim result & (priority_mask | comes_twice | has_wave) == Int(priority) + 1
+
+  (wave << @wave_shift) | (cost << @cost_shift) | (tail << tail_shift) | u32(Int(priority) + 1)
+}
+
+spec fn Format.says(self, link: u32, rounds: Int, place: Int) -> Bool {
+  if rounds > no_link >> @place_bits { return link == no_link }
+  link >> @place_bits == rounds and link & @place_mask == place
+}
+
+fn Format.link(self, rounds: u32, place: u32) -> u32 {
+  proved require place < @place_mask
+  claim @says(result, rounds, place)
+
+  if rounds > no_link >> @place_bits { no_link } else { (rounds << @place_bits) | place }
 }
 
 // One file at one priority.
@@ -73,6 +105,18 @@ pub type Catalog {
   files: [File],
   downloads: List<Download>,  // Longest first.
   revealers: List<FileId>,    // By wave, from `first_revealed_wave`.
+}
+  // A link has room for every place in a table.
+  claim @first_arrival == first_revealed_wave + @revealers.size
+  claim most_events(@files.size, @revealers.size) <= @format.place_mask
+  claim every download in @downloads { download.reads_back(@format, @files, @first_arrival) }
+
+// Its packed fields give its file's place, rounds and cost, and its priority.
+spec fn Download.reads_back(self, format: Format, files: [File], first_arrival: Size) -> Bool {
+  file = files.get(@file) else return false
+  format.says(@link, file.bytes.ceil_div(@priority.weight), first_arrival + @file)
+    and format.cost_in(@payload) == (if file.kind.uses_main_thread { file.cost } else { 0 })
+    and @payload & priority_mask == Int(@priority) + 1
 }
 
 // Returns none for a page that events can't describe. That's one with an empty file, one in which a
@@ -114,7 +158,11 @@ pub fn Catalog.of(page: Page, least_place_bits: PlaceBits = min_place_bits) -> C
   catalog
 }
 
-fn bits_for(numbers: [Int]) -> Int { u64(numbers.max() else 0).bit_width() }
+fn bits_for(numbers: [Int]) -> Int {
+  claim 0 <= result <= 64 and every number in numbers { number < 1 << result }
+
+  u64(numbers.max() else 0).bit_width()
+}
 
 fn tails_of(files: [File]) -> List<Int> {
   var tails = files.map(file => Int(file.is_needed))
@@ -129,19 +177,30 @@ fn tails_of(files: [File]) -> List<Int> {
 }
 
 fn Catalog.all_downloads(self, tails: [Int]) -> List<Download> {
-  var waves = List.filled(@files.size, 0), downloads = List<Download>()
-  for index, id in @revealers { waves[id] = first_revealed_wave + index }
+  proved require @first_arrival <= @format.wave_limit()
+  proved require every tail in tails { tail <= @format.tail_mask }
+  proved require every file in @files {
+    if file.kind.uses_main_thread { file.cost <= @format.cost_mask }
+  }
+
+  claim every download in result { download.reads_back(@format, @files, @first_arrival) }
+
+  var waves = List.filled(@files.size, u32(0)), downloads = List<Download>()
+  for index, id in @revealers {
+    invariant every wave in waves { wave < @first_arrival }
+
+    waves[id] = u32(first_revealed_wave + index)
+  }
+
   for id, file in @files {
     cost = if file.kind.uses_main_thread { file.cost } else { 0 }
-    job = (waves[id] << @format.wave_shift) | (cost << @format.cost_shift)
     for priority in Priority.all {
-      link = (priority.rounds_for(file.bytes) << @format.place_bits) | (@first_arrival + id)
       downloads.push(Download {
         file: u16(id),
         priority,
         wave: u16(if file.revealed_by is some(parent) { waves[parent] } else { document_wave }),
-        link: u32.of(link) else no_link,
-        payload: u32(job | (tails[id] << tail_shift) | (Int(priority) + 1)),
+        link: @format.link(u32(priority.rounds_for(file.bytes)), u32(@first_arrival + id)),
+        payload: @format.payload(waves[id], u32(cost), u32(tails[id]), priority),
       })
     }
   }
@@ -170,10 +229,15 @@ fn most_events(files: Size, revealers: Size) -> Int { first_revealed_wave + file
 pub fn Tables.add(edit self, catalog: Catalog, plan: Plan) -> u32 {
   require plan.size == catalog.files.size
 
+  // A link has room for each of its places.
+  claim @events.size - result <= catalog.format.place_mask
+
   start = @events.size
   @events.grow_by(catalog.first_arrival + plan.size, nothing)
   catalog.link_arrivals(plan, edit @events[start..])
   for index, id in catalog.revealers {
+    invariant @events.size - start <= catalog.first_arrival + plan.size + 2 * index
+
     if @events[start + first_revealed_wave + index] != nothing {
       @events[start + catalog.first_arrival + id] |= event(0, has_wave)
     }
@@ -212,6 +276,8 @@ fn Catalog.link_arrivals(self, plan: Plan, edit table: [Event]) {
 // Of an early fetch and the early fetches just above it, it's known which arrives last. The file
 // above those arrives after everything that leads to it, but may come before or after that one.
 fn Tables.delay_until_revealed(edit self, start: Size, catalog: Catalog, plan: Plan, id: FileId) {
+  claim @events.size <= old @events.size + 2
+
   var last = id, last_rounds = 0, above = id
   while is_early(plan, above) {
     rounds = plan[above].priority.rounds_for(catalog.files[above].bytes)

@@ -126,7 +126,7 @@ inline fn Pack.look_ahead(edit self, format: Format) {
     end = if @round_bits[k] == 0.0 { far_future } else { @now[k] + ticks }
     @next_arrival[k] = if rounds > 0.0 { end } else { @now[k] }
 
-    cost = to_count((job[k] >> format.cost_shift) & format.cost_mask)
+    cost = to_count(format.cost_in(job[k]))
     @next_done[k] = @next_start[k] + @duration(k, cost)
   }
 }
@@ -141,7 +141,7 @@ inline fn Pack.advance(edit self, format: Format) {
     next = sooner(@next_arrival[k], sooner(next_landing, pause))
     starts = (job[k] != no_key) & (@next_start[k] < next)
     first_byte = @next_done[k] + @round_trip[k]
-    wave = to_key(first_byte, format) | (job[k] >> format.wave_shift)
+    wave = to_key(first_byte, format) | format.wave_in(job[k])
     @started[k] = if starts { job[k] } else { 0 }
     @next_start[k] = if starts { @next_done[k] } else { @next_start[k] }
     @requested[k] = if @started[k] & events.has_wave != 0 { wave } else { no_key }
@@ -184,7 +184,7 @@ inline fn Pack.read_event(edit self, table: [Event]) {
 
 inline fn Pack.add_tails(edit self, format: Format, files: Keys, from: Counts) {
   for k in 0..width {
-    tail = (files[k] >> events.tail_shift) & format.tail_mask
+    tail = format.tail_in(files[k])
     done = from[k] + @duration(k, to_count(tail) - 1.0)
     @last_done[k] = if tail != 0 { later(done, @last_done[k]) } else { @last_done[k] }
     @awaited[k] = if tail != 0 { @awaited[k] - 1.0 } else { @awaited[k] }
@@ -200,7 +200,7 @@ inline fn Pack.apply_event(edit self, format: Format, turn: Turn) {
     // A job mustn't overtake one that was due to start before it came, so it waits for a later
     // turn.
     is_behind = (@started[k] != 0) & (@next_start[k] < @now[k]) & (second_job[k] != no_key)
-    is_put_off = is_behind & (file >> format.wave_shift != 0)
+    is_put_off = is_behind & (format.wave_in(file) != 0)
 
     round = if has_landed { to_key(@round[k], format) } else { arrival[k] & ~format.place_mask }
     @following[k] = if is_put_off { no_key } else { round.saturating_add(@link[k]) }
@@ -209,7 +209,7 @@ inline fn Pack.apply_event(edit self, format: Format, turn: Turn) {
     @round_bits[k] += if has_landed { to_count(@payload[k]) } else { -freed }
 
     // The main thread is shut until the document comes, since that leads to every other file.
-    wave = @arrived[k] >> format.wave_shift
+    wave = format.wave_in(@arrived[k])
     start = if wave != 0 { later(@now[k], @next_start[k]) } else { @next_start[k] }
     @next_start[k] = if wave == events.first_revealed_wave { @now[k] } else { start }
     @queued[k] = if wave != 0 { @arrived[k] } else { no_key }
@@ -221,7 +221,7 @@ inline fn Pack.apply_event(edit self, format: Format, turn: Turn) {
 inline fn Pack.await_twin(edit self, format: Format, edit seen: [Keys]) {
   var word = blank, bit = blank, found = blank
   for k in 0..width {
-    wave = @queued[k] >> format.wave_shift
+    wave = format.wave_in(@queued[k])
     is_twin = (@queued[k] != no_key) & (@queued[k] & events.comes_twice != 0)
     word[k] = wave >> 5
     bit[k] = if is_twin { u32(1) << Int(wave & 31) } else { 0 }
