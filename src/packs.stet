@@ -6,7 +6,10 @@
 // A turn is one long chain of arithmetic, so several packs of lanes take each part of it together.
 //
 // Counts are whole numbers in F32s, whose sums, products and rounded quotients are exact below
-// 2^24. A lane gives up if its numbers could outgrow that, or the room for them in a key.
+// 2^24. A lane gives up if its numbers could outgrow that, or the room for them in a key. The
+// prover can't follow exact arithmetic in floats, so that's only tested.
+part proofs/packs
+
 import masks
 import ./audience { Visitor }
 import ./events { Catalog, Event, Format, Tables }
@@ -24,19 +27,14 @@ type Counts = [F32; width]
 const zeros: Counts = [0.0; width]
 const blank: Keys = [0; width]
 
-const exact_limit: F32 = 16_777_216.0
-const far_future: F32 = 2.0 * exact_limit
+const exact_limit = 1 << 24
+const far_future: F32 = 33_554_432.0  // Twice that.
 
 // The bits that an arrival takes off each round, by the priority in its payload.
 const freed_bits: [F32; 4] = [0.0, 8.0, 32.0, 128.0]
 
 // No field of a key or a payload reaches 2^31, and signed numbers convert faster.
 inline fn to_count(field: u32) -> F32 { F32(i32.wrap(field)) }
-
-// A count that doesn't fit makes a wrong key, but `Pack.is_exact` then fails for its lane.
-inline fn to_key(count: F32, format: Format) -> u32 {
-  u32(count.to_int_clamped(0, 1 << 24)) <<% format.place_bits
-}
 
 // The tick or round in a key. That of `no_key` is too late for any real event.
 inline fn count_in(key: u32, format: Format) -> F32 { to_count(key >> format.place_bits) }
@@ -65,6 +63,7 @@ type Pack {
   awaited: Counts = zeros,  // How many files with a tail have yet to start.
   last_done: Counts = zeros,  // The latest end of those that have.
   usable: Counts = zeros,  // This is 0 while the lane runs, and `far_future` if it gave up.
+  peak: Counts = zeros,  // The greatest tick or round that it has had to count.
 
   // What one part of a turn leaves for the next.
   next_arrival: Counts = zeros,
@@ -88,23 +87,70 @@ type Pack {
   landings: Queue = Queue(),  // A tick and a place, for each wave that's in flight.
   arrivals: Queue = Queue(),  // A round and a place, for each wave that's downloading.
   jobs: Queue = Queue(),      // The payload of each file that waits for the main thread.
+
+  format: ProofOnly<Format>,
+  // The lanes in which a visitor's number or a key's count didn't fit while they ran.
+  overflowed: ProofOnly<List<masks.Lane16>> = proof_only([]),
+}
+  // Such a lane never gives a time.
+  claim every k in @overflowed { @usable[k] == 0.0 or @usable[k] == far_future }
+  claim every k in @overflowed { @peak[k] >= count_in(no_key, @format) }
+  claim every k in 0..width { @peak[k] >= 0.0 }
+
+// A key loses the top bits of a count that's too large, so a lane's `peak` has to hear of each one.
+inline fn Pack.to_key(edit self, k: masks.Lane16, count: F32, format: Format) -> u32 {
+  proved require format == @format
+
+  @peak[k] = later(count, @peak[k])
+  key = u32(count.to_int_clamped(0, 1 << 24)) <<% format.place_bits
+  proof small_counts_fit(count, key, format)
+  @overflowed =
+    proof_only(noted(@overflowed, k, @usable[k] == 0.0 and not holds(key, count, format)))
+  key
+}
+
+// The key has the whole count, and no place can make it look like `no_key`.
+spec fn holds(key: u32, count: F32, format: Format) -> Bool {
+  key >> format.place_bits == count.to_int_clamped(0, 1 << 24)
+    and key >> format.place_bits < no_key >> format.place_bits
+}
+
+// A tick's bits leave half of an F32's whole numbers for those carried over, and no file's cost
+// times the slowdown outgrows them.
+spec fn fits(visitor: Visitor, format: Format) -> Bool {
+  visitor.kbps <= 1 << 23
+    and format.cost_mask * visitor.slowdown.units < 1 << 24
+    and format.tail_mask * visitor.slowdown.units < 1 << 24
+}
+
+inline fn can_count(visitor: Visitor, format: Format) -> Bool {
+  claim result == fits(visitor, format)
+
+  most_cost = Int(max(format.cost_mask, format.tail_mask))
+  (2 * visitor.kbps <= exact_limit) & (most_cost * visitor.slowdown.units < exact_limit)
+}
+
+inline fn Pack.seat(edit self, k: masks.Lane16, visit: Visit, format: Format) {
+  @kbps[k] = F32(visit.visitor.kbps)
+  @round_trip[k] = F32(visit.visitor.round_trip)
+  @slowdown_percent[k] = F32(visit.visitor.slowdown.units)
+  @table[k] = visit.table
+  if not can_count(visit.visitor, format) { @peak[k] = far_future }
+  proof no_key_is_sooner(@format)
+  @overflowed =
+    proof_only(noted(@overflowed, k, @usable[k] == 0.0 and not fits(visit.visitor, format)))
 }
 
 // Lanes with no visit of their own repeat the last one.
 inline fn Pack.begin(edit self, catalog: Catalog, visits: [Visit]) {
-  for k in 0..width {
-    visit = visits[min(k, visits.size - 1)]
-    @kbps[k] = F32(visit.visitor.kbps)
-    @round_trip[k] = F32(visit.visitor.round_trip)
-    @slowdown_percent[k] = F32(visit.visitor.slowdown.units)
-    @table[k] = visit.table
-  }
+  proved require catalog.format == @format
 
+  for k in 0..width { @seat(k, visits[min(k, visits.size - 1)], catalog.format) }
   var document = blank, early = blank
   for k in 0..width {
-    @longest_jump[k] = (exact_limit / 2.0 / @kbps[k]).floor()
-    document[k] = to_key(@round_trip[k], catalog.format) | events.document_wave
-    early[k] = to_key(2.0 * @round_trip[k], catalog.format) | events.early_wave
+    @longest_jump[k] = (F32(exact_limit / 2) / @kbps[k]).floor()
+    document[k] = @to_key(k, @round_trip[k], catalog.format) | events.document_wave
+    early[k] = @to_key(k, 2.0 * @round_trip[k], catalog.format) | events.early_wave
   }
 
   @awaited = [F32(catalog.awaited); width]
@@ -134,6 +180,8 @@ inline fn Pack.look_ahead(edit self, format: Format) {
 // Moves each lane to its next event, which may be in the same tick, and starts a job that's due
 // before then. If there is one, it stops no later than the wave of that or the next job could land.
 inline fn Pack.advance(edit self, format: Format) {
+  proved require format == @format
+
   (landing, arrival, job) = (@landings.least(), @arrivals.least(), @jobs.least())
   for k in 0..width {
     next_landing = count_in(landing[k], format)
@@ -141,7 +189,7 @@ inline fn Pack.advance(edit self, format: Format) {
     next = sooner(@next_arrival[k], sooner(next_landing, pause))
     starts = (job[k] != no_key) & (@next_start[k] < next)
     first_byte = @next_done[k] + @round_trip[k]
-    wave = to_key(first_byte, format) | format.wave_in(job[k])
+    wave = @to_key(k, if starts { first_byte } else { 0.0 }, format) | format.wave_in(job[k])
     @started[k] = if starts { job[k] } else { 0 }
     @next_start[k] = if starts { @next_done[k] } else { @next_start[k] }
     @requested[k] = if @started[k] & events.has_wave != 0 { wave } else { no_key }
@@ -158,17 +206,14 @@ inline fn Pack.advance(edit self, format: Format) {
 
 // Deals all the rounds of the ticks that have just passed. A lane that has finished gets no more,
 // so that its count can't overflow before it's collected.
-inline fn Pack.deal_rounds(edit self, format: Format) {
+inline fn Pack.deal_rounds(edit self) {
   for k in 0..width {
     was_busy = (@ticks[k] > 0.0) & (@round_bits[k] != 0.0) & (@awaited[k] > 0.0)
     was_idle = (@ticks[k] > 0.0) & (@round_bits[k] == 0.0)
     bits = @spare_bits[k] + @ticks[k] * @kbps[k]
     rounds: F32 = if was_busy { (bits / @round_bits[k]).floor() } else { 0.0 }
     @spare_bits[k] = if was_idle { 0.0 } else { bits - rounds * @round_bits[k] }
-
-    // A count that has grown too large stays, for `is_exact` to see.
-    restarts = was_idle & (@round[k] < count_in(no_key, format))
-    @round[k] = if restarts { 0.0 } else { @round[k] + rounds }
+    @round[k] = if was_idle { 0.0 } else { @round[k] + rounds }
   }
 }
 
@@ -192,6 +237,8 @@ inline fn Pack.add_tails(edit self, format: Format, files: Keys, from: Counts) {
 }
 
 inline fn Pack.apply_event(edit self, format: Format, turn: Turn) {
+  proved require format == @format
+
   (arrival, second_job) = (@arrivals.least(), @jobs.second(turn))
   for k in 0..width {
     has_landed = @has_landed[k] != 0
@@ -202,7 +249,8 @@ inline fn Pack.apply_event(edit self, format: Format, turn: Turn) {
     is_behind = (@started[k] != 0) & (@next_start[k] < @now[k]) & (second_job[k] != no_key)
     is_put_off = is_behind & (format.wave_in(file) != 0)
 
-    round = if has_landed { to_key(@round[k], format) } else { arrival[k] & ~format.place_mask }
+    this_round = @to_key(k, @round[k], format)
+    round = if has_landed { this_round } else { arrival[k] & ~format.place_mask }
     @following[k] = if is_put_off { no_key } else { round.saturating_add(@link[k]) }
     @arrived[k] = if is_put_off { 0 } else { file }
     freed = freed_bits[Int(@arrived[k] & events.priority_mask)]
@@ -251,9 +299,12 @@ simd fn take_turn(
   tables: Tables,
   turn: Turn,
 ) {
+  proved require every pack in packs { pack.format == format }
+  claim every pack in packs { pack.format == format }
+
   for edit pack in packs { pack.advance(format) }
   for edit pack in packs {
-    pack.deal_rounds(format)
+    pack.deal_rounds()
     pack.landings.pop_and_push(turn, pack.has_landed, pack.requested)
     pack.read_event(tables.events)
   }
@@ -285,25 +336,19 @@ simd fn take_turn(
   for edit pack in packs { pack.look_ahead(format) }
 }
 
-// Says whether all of a lane's numbers so far have fitted. One that's too large stays that way.
-inline fn Pack.is_exact(self, k: masks.Lane16, format: Format) -> Bool {
-  most_cost = to_count(format.cost_mask | format.tail_mask)
-  last_request: F32 = if @next_start[k] == far_future { 0.0 } else { @next_start[k] }
-  last_landing = later(last_request, @round_trip[k]) + @round_trip[k]
-
-  // A lane that has run out of events jumps to the end of its clock.
-  clock: F32 = if @awaited[k] > 0.0 { @now[k] } else { 0.0 }
-  (@longest_jump[k] >= 1.0)
-    & (most_cost * @slowdown_percent[k] < exact_limit)
-    & (later(later(clock, last_landing), @round[k]) < count_in(no_key, format))
-}
-
 // Notes the outcome of each lane that has just ended, and says whether any is still running.
 inline fn Pack.collect(edit self, format: Format) -> Bool {
+  proved require format == @format
+
   var usable = copy @usable
   for k in 0..width {
+    invariant every lane in @overflowed { usable[lane] == 0.0 or usable[lane] == far_future }
+
     so_far: F32 = if @awaited[k] == 0.0 { @last_done[k] } else { 0.0 }
-    outcome = if @is_exact(k, format) { so_far } else { far_future }
+
+    // A lane that has run out of events jumps to the end of its clock, and stays there.
+    clock: F32 = if @awaited[k] > 0.0 { @now[k] } else { 0.0 }
+    outcome = if later(clock, @peak[k]) < count_in(no_key, format) { so_far } else { far_future }
     usable[k] = if usable[k] == 0.0 { outcome } else { usable[k] }
   }
 
@@ -317,7 +362,7 @@ simd fn run(
   visits: [Visit],
   after_turn: fn([Pack]),
 ) -> List<Pack> {
-  var packs = List.filled(visits.size.ceil_div(width), Pack {})
+  var packs = List.filled(visits.size.ceil_div(width), Pack { format: proof_only(catalog.format) })
   for index, edit pack in packs { pack.begin(catalog, visits.chunk_up_to(index, width)) }
   words = if tables.has_twins { catalog.first_arrival.ceil_div(32) } else { 0 }
   var seen = List.filled(packs.size * words, blank)
@@ -339,6 +384,9 @@ pub fn usable_times(catalog: Catalog, tables: Tables, visits: [Visit]) -> List<L
 }
 
 inline fn usable_time(packs: [Pack], at: Size) -> LoadTime? {
+  // A lane always gives up in time.
+  claim if packs[at / width].overflowed.has(at % width) { result is none }
+
   packs[at / width].usable[at % width].to_int(1, 1 << 24).map(time => LoadTime(time))
 }
 

@@ -189,3 +189,14 @@ test "a lane is exact on the longest page that has a catalog, with every file on
   expect count_given_up(Page { files }, plan, visitors) == 0
   expect Catalog.of(Page { files: files + [files[1]] }) is none
 }
+
+// Rounding never reverses an order, so the products between these are right too.
+test "an F32 rounds every processing time that fits up to the right tick" {
+  (page, _) = page_of(["index,document,1,1,,yes,,"])
+  catalog = Catalog.of(page) else panic("the page is an ordinary one")
+  pack = Pack { slowdown_percent: [1.0; width], format: proof_only(catalog.format) }
+  for ticks in 0..exact_limit.ceil_div(100) {
+    expect pack.duration(0, F32(100 * ticks)) == F32(ticks)
+    expect pack.duration(0, F32(100 * ticks + 1)) == F32(ticks + 1)
+  }
+}
