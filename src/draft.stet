@@ -1,12 +1,9 @@
 // Judges a plan without loading the page for visitors who are too quick to matter.
 import sorted/numbers
 import ./bounds
-import ./loader { Loader, VisitId }
+import ./loader { Loader, VisitId, not_loaded }
 import ./page { Plan }
 import ./units { LoadTime }
-
-// Every real visit takes at least a tick.
-const not_loaded: LoadTime = 0
 
 // A plan, and the times of at least the visits from the 90th percentile up.
 pub type Draft {
@@ -14,6 +11,8 @@ pub type Draft {
   times: List<LoadTime>,
   top_times: List<LoadTime>,  // From the 90th percentile up, slowest first.
 }
+
+pub spec fn Draft.is_from(self, loader: Loader) -> Bool { loader.gives_some(@plan, @times) }
 
 // This is the slowest tenth, and one more visit if that's exactly a tenth.
 fn top_count(visitors: Size) -> Size { visitors / 10 + 1 }
@@ -54,8 +53,10 @@ pub fn Draft.of(
   suspects: Suspects,
   is_hopeless: fn(Draft) -> Bool,
 ) -> Draft? {
+  claim if result is some(draft) { draft.plan == old plan and draft.is_from(loader) }
+
   var draft = Draft { plan, times: List.filled(loader.visitors.size, not_loaded), top_times: [] }
-  for visits in [suspects.slowest[..], suspects.runners_up[..]] {
+  for visits in [suspects.slowest, suspects.runners_up] {
     draft.load(loader, visits)
     if is_hopeless(draft) { return none }
   }
@@ -69,9 +70,15 @@ pub fn Draft.of(
   if is_hopeless(draft) { none } else { draft }
 }
 
-fn Draft.load(edit self, loader: Loader, visits: [VisitId]) {
+fn Draft.load(edit self, loader: Loader, visits: List<VisitId>) {
+  proved require @is_from(loader)
+  claim @is_from(loader)
+
   cutoff = @top_times.last() else not_loaded
   for index, time in loader.times(@plan, visits) {
+    invariant @is_from(loader)
+
+    prove loader.gives(@plan, visits[index], time)
     @times[visits[index]] = time
     if time > cutoff { @top_times.push(time) }
   }
@@ -95,4 +102,12 @@ pub fn Draft.delays_a_slow_visit(self, today: [LoadTime]) -> Bool {
   }
 
   false
+}
+
+// Loads the rest of the visits, and returns everyone's time.
+pub fn Draft.complete(self, loader: Loader) -> List<LoadTime> {
+  proved require @is_from(loader)
+  claim loader.gives_all(@plan, result)
+
+  loader.complete(@plan, @times)
 }

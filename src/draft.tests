@@ -26,5 +26,6 @@ test "a draft judges a plan as the times of all its visits would" (seed: Int) {
   expect draft.delays_a_slow_visit(today) != slowest.is_spared(today, after)
   expect Draft.of(loader, plans[2], last.suspects(loader), so_far => so_far.total_time() >= total)
     is none
+  expect draft.complete(loader) == after
   expect loader.all_times(plans[2]) == after
 }

@@ -6,7 +6,7 @@ pub fn Study.shortcuts_lose_nothing(self, plan: Plan) -> Bool {
   loader = Loader(@page, @visitors)
   var advice = Advice(loader, plan, @min_gain)
   while advice.next_step(loader) is some(step) {
-    if advice.shortcut(loader) != step.change { return false }
+    if advice.shortcut(loader) != step { return false }
     advice.add(step)
   }
 

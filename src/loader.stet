@@ -16,9 +16,13 @@ pub type Loader {
   catalog: Catalog?,
   by_likeness: List<VisitId>,
 }
+  claim @visitors.size <= 1 << 32
+  claim every visit in 0..@visitors.size { @by_likeness.has(VisitId(visit)) }
 
 // Each visitor has to pass `lanes.can_load`.
 pub fn Loader.new(page: Page, visitors: [Visitor]) -> Loader {
+  require visitors.size <= 1 << 32
+
   // How much a link delivers while a script runs decides the order of a visit's events.
   var by_likeness = List.filled_by(visitors.size, visit => VisitId(visit))
   by_likeness.sort_by_int(visit => -visitors[visit].kbps * visitors[visit].slowdown.units)
@@ -39,6 +43,8 @@ pub inline fn Loader.visits_where(self, test: fn(VisitId) -> Bool) -> List<Visit
 
 // Returns the time of each of these visits, using all cores.
 pub fn Loader.times(self, plan: Plan, visits: [VisitId]) -> List<LoadTime> {
+  claim result.size == visits.size
+
   var times = List.filled(visits.size, LoadTime(0))
   times.parallel_chunks(batch_size, (first, edit batch) => {
     batch.copy_from(@times_of([Run { plan, visits: visits[first..first + batch.size] }]))
@@ -47,13 +53,49 @@ pub fn Loader.times(self, plan: Plan, visits: [VisitId]) -> List<LoadTime> {
   times
 }
 
+// Every real visit takes at least a tick.
+pub const not_loaded: LoadTime = 0
+
+// Says that `Loader.times` gives this time for this visit and this plan, in some batch.
+pub spec fn Loader.gives(self, plan: Plan, visit: Int, time: LoadTime) -> Bool {
+  any visits: List<VisitId> {
+    @times(plan, visits) returns _
+      and any at in 0..visits.size { visits[at] == visit and @times(plan, visits).get(at) == time }
+  }
+}
+
+pub spec fn Loader.gives_some(self, plan: Plan, times: [LoadTime]) -> Bool {
+  times.size == @visitors.size
+    and every visit, time in times { time == not_loaded or @gives(plan, visit, time) }
+}
+
+pub spec fn Loader.gives_all(self, plan: Plan, times: [LoadTime]) -> Bool {
+  times.size == @visitors.size and every visit, time in times { @gives(plan, visit, time) }
+}
+
+// Loads each visit that has no time yet.
+pub fn Loader.complete(self, plan: Plan, take times: List<LoadTime>) -> List<LoadTime> {
+  proved require @gives_some(plan, times)
+  claim @gives_all(plan, result)
+
+  missing = @by_likeness.filter(visit => times[visit] == not_loaded)
+  for at, time in @times(plan, missing) {
+    invariant every visit in 0..times.size {
+      missing[at..].has(VisitId(visit)) or @gives(plan, visit, times[visit])
+    }
+
+    prove @gives(plan, missing[at], time)
+    times[missing[at]] = time
+  }
+
+  times
+}
+
 // Returns everyone's time, in the visitors' order.
 pub fn Loader.all_times(self, plan: Plan) -> List<LoadTime> {
-  claim result.size == @visitors.size
+  claim @gives_all(plan, result)
 
-  var times = List.filled(@visitors.size, LoadTime(0))
-  for at, time in @times(plan, @by_likeness) { times[@by_likeness[at]] = time }
-  times
+  @complete(plan, List.filled(@visitors.size, not_loaded))
 }
 
 pub data Run { plan: read Plan, visits: [VisitId] }

@@ -113,7 +113,7 @@ fn Advice.add(edit self, take step: Step) {
 
 spec fn Advice.is_true_to_its_change(self, loader: Loader, step: Step) -> Bool {
   step.change.turns(@outcome().plan, step.trial.plan)
-    and step.trial.times == loader.all_times(step.trial.plan)
+    and loader.gives_all(step.trial.plan, step.trial.times)
 }
 
 spec fn Advice.may_follow(self, loader: Loader, step: Step) -> Bool {
@@ -140,8 +140,15 @@ type Search {
 // A change that does no harm, and the plan that it leads to.
 type Proposal { change: Change, draft: Draft }
 
+// The proposal's draft is of its own change.
+spec fn Search.is_honest(self, proposal: Proposal) -> Bool {
+  proposal.change.turns(@current.plan, proposal.draft.plan) and proposal.draft.is_from(@loader)
+}
+
 // Returns none if the change does harm, or leaves the slowest tenth's total over `most_total`.
 fn Search.propose(self, change: Change, suspects: Suspects, most_total: Int) -> Proposal? {
+  claim if result is some(proposal) { @is_honest(proposal) }
+
   draft = try Draft.of(@loader, change.applied_to(@current.plan), suspects, so_far => {
     so_far.total_time() > most_total or so_far.raises_a_rank(@current)
   })
@@ -156,6 +163,9 @@ fn Search.gain(self, proposal: Proposal) -> Int {
 
 // Leaves out each file of a group that the change does as well without.
 fn Search.trimmed(self, take proposal: Proposal) -> Proposal {
+  proved require @is_honest(proposal)
+  claim @is_honest(result)
+
   var suspects = proposal.draft.suspects(@loader)
   for left_out in copy proposal.change.files {
     files = proposal.change.files.filter(id => id != left_out)
@@ -201,6 +211,9 @@ fn Search.gain_needed(self, contest: Contest, id: Size) -> Int {
 
 // Screens these prospects to the end, and tries the ones that could still take the lead.
 fn Search.judge(self, edit contest: Contest, screen: Screen, take prospects: List<Prospect>) {
+  proved require if contest.leader is some((_, leader)) { @is_honest(leader) }
+  claim if contest.leader is some((_, leader)) { @is_honest(leader) }
+
   screen.finish(edit prospects, id => @gain_needed(contest, id))
   prospects.sort_by(prospect => contest.merit(prospect, prospect.gain))
 
@@ -216,6 +229,8 @@ fn Search.judge(self, edit contest: Contest, screen: Screen, take prospects: Lis
 
 // Returns the harmless change that gains most, if any gains enough.
 fn Search.next(self) -> Proposal? {
+  claim if result is some(proposal) { @is_honest(proposal) }
+
   var changes = change.of_one_file(@current.plan)
   var contest = Contest { first_group: changes.size }
   changes.append(change.of_groups(@loader.page, @current.plan))
@@ -232,18 +247,21 @@ fn Search.next(self) -> Proposal? {
   if merit.is_group { @trimmed(winner) } else { winner }
 }
 
-// Finds the best next change by shortcuts, none of which is proved.
-fn Advice.shortcut(self, loader: Loader) -> Change? {
+// Finds the best next step by shortcuts. That it's allowed, or the best, isn't proved.
+fn Advice.shortcut(self, loader: Loader) -> Step? {
+  claim if result is some(step) { @is_true_to_its_change(loader, step) }
+
   current = Draft.of_all(@outcome().plan, @outcome().times)
-  Search { loader, advice: self, current }.next()?.change
+  Proposal { change, draft } = try Search { loader, advice: self, current }.next()
+  Step { change, trial: Trial { times: draft.complete(loader), plan: draft.plan } }
 }
 
 // The proved rule has the last word. If the shortcuts have slipped, that costs time and not the
 // report.
-fn Advice.checked_step(self, loader: Loader, change: Change) -> Step? {
-  claim if result is some(step) { @may_follow(loader, step) }
+fn Advice.checked_step(self, loader: Loader, take step: Step) -> Step? {
+  proved require @is_true_to_its_change(loader, step)
+  claim if result is some(chosen) { @may_follow(loader, chosen) }
 
-  step = @step(loader, change)
   if @allows(step) { step } else { @next_step(loader) }
 }
 
@@ -251,18 +269,18 @@ fn Advice.checked_step(self, loader: Loader, change: Change) -> Step? {
 pub fn Study.advise(self, plan: Plan) -> Advice {
   claim result.min_gain == @min_gain and result.today.plan == plan
 
-  // The times that each step was judged by are the loader's, for that step's plan and everyone.
-  claim result.today.times == Loader(@page, @visitors).all_times(plan)
+  // Each time that a step was judged by is the loader's, for that visitor and that step's plan.
+  claim Loader(@page, @visitors).gives_all(plan, result.today.times)
   claim every step in result.steps {
-    step.trial.times == Loader(@page, @visitors).all_times(step.trial.plan)
+    Loader(@page, @visitors).gives_all(step.trial.plan, step.trial.times)
   }
 
   loader = Loader(@page, @visitors)
   var advice = Advice(loader, plan, @min_gain)
-  while advice.shortcut(loader) is some(change) {
-    invariant every step in advice.steps { step.trial.times == loader.all_times(step.trial.plan) }
+  while advice.shortcut(loader) is some(proposed) {
+    invariant every step in advice.steps { loader.gives_all(step.trial.plan, step.trial.times) }
 
-    step = advice.checked_step(loader, change) else break
+    step = advice.checked_step(loader, proposed) else break
     advice.add(step)
   }
 

@@ -109,7 +109,7 @@ test "its first step is the same for many visitors too" (seed: Int) {
 
   // `advise` would make up for some slips, so the shortcuts are also asked directly.
   loader = Loader(study.page, study.visitors)
-  expect Advice(loader, plan, study.min_gain).shortcut(loader) == expected.first()?.change
+  expect Advice(loader, plan, study.min_gain).shortcut(loader) == expected.first()
 }
 
 test "the shortcuts lose nothing on longer pages, or for numbers of any magnitude" (seed: Int) {
@@ -128,7 +128,8 @@ test "if the shortcuts name a change that isn't allowed, the best one is taken i
   harmful = Change { files: [2], hint: Hint { priority: :high } }
   useless = Change { files: [2], hint: Hint { priority: :low } }
   loader = Loader(study.page, study.visitors)
-  step = Advice(loader, plan, study.min_gain).checked_step(loader, each(harmful, useless))
+  advice = Advice(loader, plan, study.min_gain)
+  step = advice.checked_step(loader, advice.step(loader, each(harmful, useless)))
   expect step == study.plain_steps(plan, 1).first()
   expect (step is none) == (study.min_gain == 1000)
 }
