@@ -17,7 +17,7 @@ import ./waits { Cause, Wait }
 pub fn of(study: Study, advice: Advice) -> Text {
   var sections: List<Text> = [
     heading(study),
-    spread(advice),
+    spread(study, advice),
     histogram(advice),
     changes(study, advice),
     chains(study, advice.today, "today"),
@@ -59,12 +59,20 @@ table Column | title: Str | percent: Int {
   slowest    | "slowest"  | 100
 }
 
-fn spread(advice: Advice) -> Text {
+// Returns the time of a confirmed visit for each column.
+fn column_times(study: Study, trial: Trial) -> List<Tick> {
+  visits: List<Size> = Column.all.map(column => {
+    time = LoadTime(percentile(trial.times, column.percent))
+    trial.times.find(time) else panic("a percentile is some visit's time")
+  })
+
+  map_confirmed(study, trial, visits, visit => Int(visit.time))
+}
+
+fn spread(study: Study, advice: Advice) -> Text {
   var rows: List<List<Text>> = [[""] + Column.all.map(column => "{column.title}")]
   for (label, trial) in labeled_trials(advice) {
-    rows.push(
-      [label] + Column.all.map(column => percentile(trial.times, column.percent).with_commas())
-    )
+    rows.push([label] + column_times(study, trial).map(time => time.with_commas()))
   }
 
   "Time until the page is usable\n"

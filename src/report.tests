@@ -64,6 +64,14 @@ test "there's no report if a slow visit's time isn't the plain version's" {
   expect tasks.isolated(() => chains(study, trial, "today")) fails tasks.StopReport { .. }
 }
 
+test "nor is there if a time in the spread isn't" {
+  (page, plan) = page_of(["index,document,1000,5,,yes,,"])
+  study = Study { page, visitors: List.filled(3, steady), min_gain: 1 }
+  trial = Trial { plan, times: [25, 24, 25] }
+  sim.allow_panics(1)
+  expect tasks.isolated(() => column_times(study, trial)) fails tasks.StopReport { .. }
+}
+
 test "making each change as it's printed gives the times that are printed beside it" (seed: Int) {
   var rng = random.new(seed)
   (size, count) = (rng.between(2, 7), rng.between(1, 25))
