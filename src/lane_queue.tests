@@ -6,6 +6,8 @@ test "each lane's least key is that of a sorted list, as the queues fill and dra
   for set in 0..2 * sets {
     for turn in 0..turns {
       expect queue.least()[..] == lists.map(list => list.first() else no_key)
+      expect queue.second(turn)[..]
+        == lists.map(list => if turn + 1 < turns { list.get(1) else no_key } else { 0 })
       var pops: Keys = [0; width], keys = no_keys
       for k, edit list in lists {
         // The first lane only pushes and then only pops, and the last does so by chance.

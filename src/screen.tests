@@ -56,3 +56,26 @@ test "a gain is added up over several batches, in only some of which the file ma
   screen.finish(edit prospects, _ => gain + extra)
   expect prospects.map(prospect => prospect.gain) == List.filled(1 - extra, gain)
 }
+
+test "a change that only just gains enough is kept, even if no change could gain more" {
+  // Without the advertisement, the link carries nothing but the document.
+  (page, plan) = page_of(["index,document,2000,0,,yes,,", "ad,image,9000,0,index,no,,yes"])
+  (visitors, times) = (List.filled(400, steady), List.filled(400, LoadTime(40)))
+  loader = Loader(page, visitors)
+  screen = Screen(loader, plan, times, times)
+  var prospects = screen.begin([Change { files: [1], hint: Hint { is_early: false } }])
+  screen.finish(edit prospects, _ => 40 * 10)
+  expect prospects.map(prospect => prospect.gain) == [40 * 10]
+}
+
+test "a change is dropped at once if it delays a slow visit, against today or the last step" {
+  (page, plan) = page_of(["index,document,2000,0,,yes,,", "ad,image,9000,0,index,no,,"])
+  visitors = [steady]
+  loader = Loader(page, visitors)
+
+  // With the change, the visit takes 40 ticks.
+  (last, today) = (LoadTime(each(39, 40)), LoadTime(each(39, 40)))
+  screen = Screen(loader, plan, [last], [today])
+  kept = screen.begin([Change { files: [1], hint: Hint { is_early: true } }]).size
+  expect kept == Int(last == 40 and today == 40)
+}
