@@ -1,12 +1,30 @@
 // How soon and how late a page can be usable, worked out without loading it.
+part proofs/soonest
+
 import ./audience { Visitor }
+import ./model
 import ./page { Page, Plan, document }
+import ./referee { Confirmed }
 import ./units { Tick }
 
 // Round trips, downloading and processing that happen one after another.
 pub type Bound { round_trips: Int, bytes: Int, cost: Int, extra_ticks: Int }
 
+pub spec fn Bound.ticks_for(self, visitor: Visitor) -> Int {
+  @round_trips * visitor.round_trip
+    + 8 * @bytes / visitor.kbps
+    + @cost * visitor.slowdown.units / 100
+    + @extra_ticks
+}
+
+// A `Confirmed` here stands for any visit that keeps the rules of model.stet.
+pub spec fn is_of(visit: Confirmed, page: Page, plan: Plan) -> Bool {
+  visit.page == page and visit.plan == plan
+}
+
 pub fn Bound.for_visitor(self, visitor: Visitor) -> Tick {
+  claim result == @ticks_for(visitor)
+
   @round_trips * visitor.round_trip
     + 8 * @bytes / visitor.kbps
     + @cost * visitor.slowdown.units / 100
@@ -17,14 +35,35 @@ pub fn Bound.for_visitor(self, visitor: Visitor) -> Tick {
 // goes to other files which are sure to be downloading meanwhile.
 pub fn soonest(page: Page, plan: Plan) -> Bound {
   require plan.size == page.files.size
+  claim every visit: Confirmed {
+    if is_of(visit, page, plan) { result.ticks_for(visit.visitor) <= visit.time }
+  }
 
   // The rounds that are sure to be dealt after the first byte of the files that each one reveals,
   // and after that of the early fetches, which never comes later.
   var rounds_after = List.filled(plan.size, 0), rounds_after_early = 0
   for id, file in reverse page.files {
+    invariant rounds_after.size == plan.size
+    invariant every visit: Confirmed {
+      if is_of(visit, page, plan) { are_sure(visit, rounds_after, rounds_after_early) }
+    }
+
     parent = file.revealed_by else continue
     if not file.is_needed { continue }
     rounds = rounds_after[id] + plan[id].priority.rounds_for(file.bytes)
+    prove every visit: Confirmed {
+      if is_of(visit, page, plan) {
+        is_sure(visit, rounds, 2 * visit.visitor.round_trip)
+          and is_sure(
+            visit,
+            if plan[id].is_early { rounds_after[id] } else { rounds },
+            landing(visit, parent),
+          )
+      }
+    } by {
+      needed_file_takes_rounds(visit, id, parent, rounds_after[id])
+    }
+
     rounds_after_early = max(rounds_after_early, rounds)
     rounds_after[parent] =
       max(rounds_after[parent], if plan[id].is_early { rounds_after[id] } else { rounds })
@@ -32,6 +71,9 @@ pub fn soonest(page: Page, plan: Plan) -> Bound {
 
   var bytes = page.files[document].bytes
   for id, file in page.files {
+    invariant bytes == range_list(0, max(id, 1))
+      .sum(done => sure_bytes(page, plan, rounds_after, rounds_after_early, done))
+
     parent = file.revealed_by else continue
     rounds = if plan[id].is_early { rounds_after_early } else { rounds_after[parent] }
     bytes += if file.is_needed {
@@ -39,6 +81,14 @@ pub fn soonest(page: Page, plan: Plan) -> Bound {
     } else {
       min(file.bytes, rounds * plan[id].priority.weight)
     }
+  }
+
+  prove every visit: Confirmed {
+    if is_of(visit, page, plan) {
+      visit.visitor.round_trip + 8 * bytes / visit.visitor.kbps <= visit.time
+    }
+  } by {
+    sure_bytes_take_time(visit, rounds_after, rounds_after_early, bytes)
   }
 
   Bound { round_trips: 1, bytes, cost: 0, extra_ticks: 0 }

@@ -147,7 +147,7 @@ proof fn starts_in_both(
   }
 }
 
-spec fn offered_within(
+pub spec fn offered_within(
   plan: Plan,
   visitor: Visitor,
   timeline: [Timing],
@@ -164,13 +164,19 @@ spec fn offered_within(
   )
 }
 
-spec fn all_offered(plan: Plan, visitor: Visitor, timeline: [Timing], from: Int, to: Int) -> Int {
+pub spec fn all_offered(
+  plan: Plan,
+  visitor: Visitor,
+  timeline: [Timing],
+  from: Int,
+  to: Int,
+) -> Int {
   require timeline.size == plan.size
 
   range_list(0, plan.size).sum(id => offered_within(plan, visitor, timeline, id, from, to))
 }
 
-proof fn offers_are_positive(
+pub proof fn offers_are_positive(
   plan: Plan,
   visitor: Visitor,
   timeline: [Timing],
@@ -185,7 +191,13 @@ proof fn offers_are_positive(
   if first < end { rounds_never_fall(plan, visitor, timeline, first, end) }
 }
 
-proof fn offers_fit_the_link(plan: Plan, visitor: Visitor, timeline: [Timing], from: Int, to: Int) {
+pub proof fn offers_fit_the_link(
+  plan: Plan,
+  visitor: Visitor,
+  timeline: [Timing],
+  from: Int,
+  to: Int,
+) {
   require timeline.size == plan.size, 0 <= from <= to
   decreases to - from
   claim 8 * all_offered(plan, visitor, timeline, from, to)
