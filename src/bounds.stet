@@ -1,5 +1,5 @@
 // How soon and how late a page can be usable, worked out without loading it.
-part proofs/soonest
+part proofs/latest, proofs/soonest
 
 import ./audience { Visitor }
 import ./model
@@ -99,8 +99,19 @@ type Chain { files: Int = 0, rounds: Int = 0, decoding_cost: Int = 0 }
 
 // No needed file's chain has more of anything than this.
 fn longest_chain(page: Page, plan: Plan) -> Chain {
+  require plan.size == page.files.size
+  claim result.files >= 0 and result.rounds >= 0 and result.decoding_cost >= 0
+  claim every visit: Confirmed {
+    if is_of(visit, page, plan) { explains(visit, result, visit.time) }
+  }
+
   var chains = List<Chain>(), longest = Chain {}
   for id, file in page.files {
+    invariant chains.size == id and are_chains(page, plan, chains) and covers(longest, Chain {})
+    invariant every done in 0..id {
+      if page.files[done].is_needed { covers(longest, chains[done]) }
+    }
+
     var chain = if file.revealed_by is some(parent) { chains[parent] } else { Chain {} }
     chain.files += 1
     chain.rounds += plan[id].priority.rounds_for(file.bytes)
@@ -113,6 +124,12 @@ fn longest_chain(page: Page, plan: Plan) -> Chain {
     }
   }
 
+  prove every visit: Confirmed {
+    if is_of(visit, page, plan) { explains(visit, longest, visit.time) }
+  } by {
+    longest_explains(visit, chains, longest)
+  }
+
   longest
 }
 
@@ -121,14 +138,33 @@ fn longest_chain(page: Page, plan: Plan) -> Chain {
 // more than its share of the chain's rounds.
 pub fn latest(page: Page, plan: Plan) -> Bound {
   require plan.size == page.files.size
+  claim every visit: Confirmed {
+    if is_of(visit, page, plan) { visit.time <= result.ticks_for(visit.visitor) }
+  }
 
   chain = longest_chain(page, plan)
   var bytes = 0, total_weight = 0, cost = chain.decoding_cost
   for id, file in page.files {
+    invariant bytes == range_list(0, id).sum(done => most_bytes(page, plan, done, chain.rounds))
+    invariant total_weight == range_list(0, id).sum(done => weight_of(plan, done))
+    invariant cost == chain.decoding_cost + range_list(0, id).sum(done => main_cost(page, done))
+
     weight = plan[id].priority.weight
     bytes += min(file.bytes, weight * chain.rounds)
     total_weight += weight
     if file.kind.uses_main_thread { cost += file.cost }
+  }
+
+  prove every visit: Confirmed {
+    if is_of(visit, page, plan) {
+      visit.time
+        <= chain.files * (visit.visitor.round_trip + 1)
+          + 8 * (bytes + (chain.files + 2) * total_weight) / visit.visitor.kbps
+          + cost * visit.visitor.slowdown.units / 100
+          + 2 * plan.size
+    }
+  } by {
+    totals_explain(visit, chain, bytes, total_weight, cost)
   }
 
   // Each download in the chain can leave a round unfinished. Any download can waste a tick and
