@@ -8,4 +8,7 @@ test "notices a time that's off by a tick, wherever it is" {
 
   trial.times[each(0, 63, 64, 69)] += 1
   expect mismatches(study, trial) == 1
+
+  trial.times[1] -= 1
+  expect mismatches(study, trial) == 2
 }

@@ -29,6 +29,13 @@ test "describes a change to several files" {
   expect describe_change(page, change) == "a, b: stop fetching early, low priority"
 }
 
+test "names up to three rivals in full" {
+  var rng = random.new(1)
+  (page, _) = samples.any_page(edit rng, 5)
+  expect first_names(page, [3, 1, 2]) == "f3, f1, f2"
+  expect first_names(page, [3, 1, 2, 4]) == "f3, f1 and 2 more"
+}
+
 test "slow visits are grouped by their chains, commonest first" {
   (page, plan) = page_of([
     "index,document,100,0,,yes,,",
