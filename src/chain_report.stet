@@ -13,9 +13,7 @@ fn ChainSummary.of(chain: [Wait]) -> ChainSummary {
   claim result.ticks.sum() == chain.sum(wait => wait.to - wait.from)
 
   var summary = ChainSummary { route: [], ticks: List.filled(Cause.all.size, 0) }
-  for at, wait in chain {
-    invariant summary.ticks.sum() == chain[..at].sum(done => done.to - done.from)
-
+  for wait in chain {
     if summary.route.last() != wait.file { summary.route.push(wait.file) }
     summary.ticks[Int(wait.cause)] += wait.ticks()
   }

@@ -76,9 +76,6 @@ fn Draft.load(edit self, loader: Loader, visits: List<VisitId>) {
 
   cutoff = @top_times.last() else not_loaded
   for index, time in loader.times(@plan, visits) {
-    invariant @is_from(loader)
-
-    prove loader.gives(@plan, visits[index], time)
     @times[visits[index]] = time
     if time > cutoff { @top_times.push(time) }
   }

@@ -186,11 +186,7 @@ fn Catalog.all_downloads(self, tails: [Int]) -> List<Download> {
   claim every download in result { download.reads_back(@format, @files, @first_arrival) }
 
   var waves = List.filled(@files.size, u32(0)), downloads = List<Download>()
-  for index, id in @revealers {
-    invariant every wave in waves { wave < @first_arrival }
-
-    waves[id] = u32(first_revealed_wave + index)
-  }
+  for index, id in @revealers { waves[id] = u32(first_revealed_wave + index) }
 
   for id, file in @files {
     cost = if file.kind.uses_main_thread { file.cost } else { 0 }

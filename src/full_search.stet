@@ -31,9 +31,8 @@ fn Advice.best_step(self, loader: Loader, changes: [Change]) -> Step? {
 
   slow = slowest.tenth(@outcome().times)
   var best: Step? = none
-  for at, change in changes {
+  for change in changes {
     invariant if best is some(step) { @may_follow(loader, step) }
-    invariant every tried in 0..at { @is_as_good(best, @step(loader, changes[tried])) }
 
     step = @step(loader, change)
     if not @allows(step) { continue }
@@ -59,8 +58,6 @@ fn Advice.trimmed(self, loader: Loader, group: Step) -> Step {
 
   var step = copy group
   for left_out in group.change.files {
-    invariant @may_follow(loader, step) and @exact_gain(step) >= @exact_gain(group)
-
     files = step.change.files.filter(id => id != left_out)
     smaller = @step(loader, Change { files, hint: group.change.hint })
     if @gain(smaller) >= @gain(step) and @allows(smaller) { step = smaller }

@@ -84,7 +84,6 @@ pub fn Loader.complete(self, plan: Plan, take times: List<LoadTime>) -> List<Loa
       missing[at..].has(VisitId(visit)) or @gives(plan, visit, times[visit])
     }
 
-    prove @gives(plan, missing[at], time)
     times[missing[at]] = time
   }
 

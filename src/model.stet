@@ -150,8 +150,6 @@ pub proof fn only_one_visit(page: Page, plan: Plan, visitor: Visitor, a: [Timing
   } by {
     visits_agree(page, plan, visitor, a, b, max(a[id].started, b[id].started))
   }
-
-  prove every id in 0..a.size { a[id] == b[id] }
 }
 
 // The document's first byte comes before any other file is discovered, so an early fetch is early.
@@ -217,6 +215,4 @@ pub proof fn within_bandwidth(
       page.files[id].bytes <= offered_within(plan, visitor, timeline, id, from, to)
     }
   }
-
-  prove bytes <= all_offered(plan, visitor, timeline, from, to)
 }

@@ -342,8 +342,6 @@ inline fn Pack.collect(edit self, format: Format) -> Bool {
 
   var usable = copy @usable
   for k in 0..width {
-    invariant every lane in @overflowed { usable[lane] == 0.0 or usable[lane] == far_future }
-
     so_far: F32 = if @awaited[k] == 0.0 { @last_done[k] } else { 0.0 }
 
     // A lane that has run out of events jumps to the end of its clock, and stays there.

@@ -89,8 +89,6 @@ fn Visit.run_browser(edit self) {
   claim @is_on_track(@files.size, @files.size)
 
   for id in 0..@files.size {
-    invariant @is_on_track(id, id)
-
     @request_if_due(id)
     @start_if_ready(id)
   }

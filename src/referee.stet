@@ -78,11 +78,8 @@ fn accepts_downloads(page: Page, plan: Plan, visitor: Visitor, timeline: [Timing
   if not timeline.all(timing => 0 <= timing.first_byte < timing.arrived) { return false }
   readings = read_link(plan, visitor, timeline)
   for id, timing in timeline {
-    invariant every done in 0..id { model.arrives_on_time(page, plan, visitor, timeline, done) }
-
     (first, last) = (readings[2 * id], readings[2 * id + 1])
     if first.tick != timing.first_byte or last.tick != timing.arrived { return false }
-    prove first.is_true(plan, visitor, timeline) and last.is_true(plan, visitor, timeline)
 
     (bytes, weight) = (page.files[id].bytes, plan[id].priority.weight)
     is_too_soon = weight * (last.rounds - first.rounds) < bytes
@@ -106,9 +103,9 @@ fn read_link(plan: Plan, visitor: Visitor, timeline: [Timing]) -> List<Reading> 
   edges = edges_in_order(plan, timeline)
   var readings = List.filled(edges.size, Reading {}), now = Reading {}, weight = 0
   for at, edge in edges {
-    invariant every reading in readings { reading.is_true(plan, visitor, timeline) }
     invariant now.is_true(plan, visitor, timeline) and now.tick >= 0
-    invariant every done in 0..at { edges[done].tick <= now.tick }
+
+    // This is the weight of the downloads that have begun and not ended.
     invariant weight == edges[..at].sum(done => done.added_weight)
 
     if edge.tick > now.tick {
@@ -186,9 +183,6 @@ fn accepts_processing(page: Page, visitor: Visitor, timeline: [Timing]) -> Bool 
   for id, timing in timeline {
     invariant are_jobs(page, jobs)
     invariant every done in 0..id { is_processed_once_ready(page, visitor, timeline, done) }
-    invariant every done in 0..id {
-      if page.files[done].kind.uses_main_thread { jobs.has(done) }
-    }
 
     file = page.files[id]
     duration = (file.cost * visitor.slowdown.units).ceil_div(100)
@@ -211,10 +205,6 @@ fn accepts_processing(page: Page, visitor: Visitor, timeline: [Timing]) -> Bool 
   }
 
   for at, id in jobs {
-    invariant every done in 0..at {
-      model.is_processed_on_time(page, visitor, timeline, jobs[done])
-    }
-
     if not had_to_wait(page, timeline, id, jobs[..at]) { return false }
   }
 
@@ -235,10 +225,6 @@ fn take_turns(timeline: [Timing], jobs: [FileId]) -> Bool {
   }
 
   for at in 1..jobs.size {
-    invariant every j in 0..min(at, jobs.size) {
-      every i in 0..j { goes_before(timeline, jobs[i], jobs[j]) }
-    }
-
     (last, next) = (timeline[jobs[at - 1]], timeline[jobs[at]])
     if last.done > next.started or (last.started == next.started and jobs[at - 1] >= jobs[at]) {
       return false
@@ -261,6 +247,7 @@ fn had_to_wait(page: Page, timeline: [Timing], id: FileId, earlier_jobs: [FileId
   ready = timeline[id].ready()
   var held_since = timeline[id].started
   for other in reverse earlier_jobs {
+    // The jobs so far leave it no gap to start in.
     invariant every tick in held_since..timeline[id].started {
       model.is_held_up(page, timeline, id, tick)
     }

@@ -278,8 +278,6 @@ pub fn Study.advise(self, plan: Plan) -> Advice {
   loader = Loader(@page, @visitors)
   var advice = Advice(loader, plan, @min_gain)
   while advice.shortcut(loader) is some(proposed) {
-    invariant every step in advice.steps { loader.gives_all(step.trial.plan, step.trial.times) }
-
     step = advice.checked_step(loader, proposed) else break
     advice.add(step)
   }

@@ -119,9 +119,6 @@ pub proof fn average_falls(before: [LoadTime], after: [LoadTime], gain: Int) {
   require before.size == after.size > 0
   require exact_total(before) - exact_total(after) >= gain * before.size.ceil_div(10)
   claim exact_average(after) <= exact_average(before) - gain
-
-  prove before.size.ceil_div(10) == max(before.size - 9 * before.size / 10, 1)
-  prove exact_total(after) >= 0 and exact_total(before) >= 0
 }
 
 pub fn average(times: [LoadTime]) -> Int {

@@ -25,7 +25,6 @@ pub fn chain(visit: Confirmed) -> List<Wait> {
   timeline = visit.timeline
   var waits = List<Wait>(), next: FileId? = last_needed(visit.page, timeline)
   while next is some(file) {
-    invariant if next is some(id) { id < timeline.size }
     invariant leads_back(waits, visit.time, if next is some(id) { timeline[id].done } else { 0 })
 
     timing = timeline[file]

@@ -124,15 +124,12 @@ proof fn file_gets_bits(visit: Confirmed, id: Int, tick: Int, rounds: Int, dealt
   claim if timing.arrived == tick + 1 { gain >= visit.visitor.kbps + 8 * weight }
   claim if timing.first_byte <= tick < timing.arrived - 1 { gain >= 8 * dealt * weight }
 
-  offers_grow(visit, id, tick, tick + 1)
   if tick + 1 < timing.arrived { offers_grow(visit, id, tick + 1, timing.arrived - 1) }
 }
 
 proof fn spare_bits_are_few(visit: Confirmed, tick: Int) {
   spec weight = model.weight_at(visit.plan, visit.timeline, tick - 1)
   claim link_at(visit, tick).spare_bits <= 8 * weight and weight <= all_weight(visit.plan)
-
-  prove weight >= 0
 }
 
 proof fn busy_tick_pays(visit: Confirmed, tick: Int, rounds: Int, dealt: Int) {
@@ -291,8 +288,6 @@ proof fn more_explains_more(visit: Confirmed, short: Chain, long: Chain, tick: I
   claim if explains(visit, short, tick) { explains(visit, long, tick) }
 
   bits_grow(visit, tick, tick, short.rounds, long.rounds)
-  work_grows(visit, document, tick, tick)
-  quotient_grows(link_bits(visit, short, tick), link_bits(visit, long, tick), visit.visitor.kbps, 0)
 }
 
 spec fn extends(page: Page, plan: Plan, id: Int, above: Chain, chain: Chain) -> Bool {
@@ -357,8 +352,6 @@ proof fn explains_processing(visit: Confirmed, id: Size, above: Chain, chain: Ch
     visit.visitor.kbps,
     0,
   )
-  prove work_ticks(visit, fetched, timing.ready()) + timing.done - timing.ready()
-    <= work_ticks(visit, chain, timing.done)
 }
 
 proof fn chain_explains(visit: Confirmed, chains: [Chain], id: Size) {

@@ -68,9 +68,6 @@ proof fn visits_agree(
     }
 
     starts_agree(page, plan, visitor, a, b, tick - 1, a.size)
-    prove a[document].first_byte == b[document].first_byte
-    prove every id in 0..a.size { min(a[id].done, tick) == min(b[id].done, tick) }
-    prove every id in 0..a.size { min(a[id].first_byte, tick) == min(b[id].first_byte, tick) }
   }
 }
 
@@ -87,14 +84,10 @@ proof fn arrives_in_both(
   require 0 <= id < a.size, same_downloads(a, b, tick)
   claim if a[id].arrived == tick { b[id].arrived == tick }
 
-  prove arrives_on_time(page, plan, visitor, a, id) and arrives_on_time(page, plan, visitor, b, id)
-
   if a[id].arrived == tick and b[id].arrived > tick {
     link_ignores_the_future(plan, visitor, a, b, tick, tick)
     link_ignores_the_future(plan, visitor, a, b, tick, a[id].first_byte)
     rounds_never_fall(plan, visitor, b, tick, b[id].arrived - 1)
-    prove a[id].first_byte == b[id].first_byte
-    prove offered(plan, visitor, a, id, tick) <= offered(plan, visitor, b, id, b[id].arrived - 1)
   }
 }
 
@@ -133,18 +126,6 @@ proof fn starts_in_both(
   require 0 <= id < a.size, same_starts(a, b, tick, a.size), same_starts(a, b, tick + 1, id)
   require min(a[id].arrived, tick + 1) == min(b[id].arrived, tick + 1)
   claim if a[id].started == tick { b[id].started == tick }
-
-  if a[id].started == tick {
-    prove every other in 0..a.size {
-      0 <= a[other].done - a[other].started == b[other].done - b[other].started
-    }
-
-    prove is_processed_on_time(page, visitor, a, id) and is_processed_on_time(page, visitor, b, id)
-    prove is_requested_on_time(page, plan, visitor, a, id)
-      and is_requested_on_time(page, plan, visitor, b, id)
-    prove b[id].discovered <= tick
-    prove not is_held_up(page, b, id, tick)
-  }
 }
 
 pub spec fn offered_within(
@@ -186,9 +167,6 @@ pub proof fn offers_are_positive(
 ) {
   require 0 <= id < timeline.size, timeline.size == plan.size
   claim offered_within(plan, visitor, timeline, id, from, to) >= 0
-
-  (first, end) = (max(from, timeline[id].first_byte), min(to, timeline[id].arrived))
-  if first < end { rounds_never_fall(plan, visitor, timeline, first, end) }
 }
 
 pub proof fn offers_fit_the_link(
@@ -204,9 +182,7 @@ pub proof fn offers_fit_the_link(
       + link_at(plan, visitor, timeline, to).spare_bits
     <= (to - from) * visitor.kbps + link_at(plan, visitor, timeline, from).spare_bits
 
-  if from == to {
-    prove all_offered(plan, visitor, timeline, from, to) == 0
-  } else {
+  if from == to {} else {
     offers_fit_the_link(plan, visitor, timeline, from, to - 1)
     (before, after) =
       (link_at(plan, visitor, timeline, to - 1), link_at(plan, visitor, timeline, to))
@@ -222,11 +198,5 @@ pub proof fn offers_fit_the_link(
         == range_list(0, count).sum(id => offered_within(plan, visitor, timeline, id, from, to - 1))
           + rounds * range_list(0, count).sum(id => share_at(plan[id], timeline[id], to - 1))
     }
-
-    prove all_offered(plan, visitor, timeline, from, to)
-      == all_offered(plan, visitor, timeline, from, to - 1)
-        + rounds * weight_at(plan, timeline, to - 1)
-    prove 8 * rounds * weight_at(plan, timeline, to - 1) + after.spare_bits
-      <= before.spare_bits + visitor.kbps
   }
 }

@@ -161,9 +161,6 @@ proof fn downloads_stand(a: Visit, b: Visit, id: Int) {
   claim b.has_downloaded()
 
   past_offers_stand(a, b)
-  prove every other in 0..a.files.size { b.has_its_bytes(other) } by {
-    prove a.has_its_bytes(other)
-  }
 }
 
 proof fn turns_stand(a: Visit, b: Visit, id: Int, next_chance: Int) {
@@ -181,13 +178,6 @@ proof fn turns_stand(a: Visit, b: Visit, id: Int, next_chance: Int) {
   require if_before(a.files[id].discovered, next_chance)
     == if_before(b.files[id].discovered, next_chance)
   claim b.has_had_its_turn(id, next_chance)
-
-  prove every tick: Int {
-    if tick < next_chance {
-      model.is_held_up(a.page, so_far(a.files), id, tick)
-        == model.is_held_up(b.page, so_far(b.files), id, tick)
-    }
-  }
 }
 
 proof fn request_keeps_track(a: Visit, b: Visit, id: Int) {
@@ -255,8 +245,6 @@ proof fn total_weight_is_the_models(visit: Visit) {
   prove every id, file in visit.files {
     (if file.is_downloading(visit.now) { file.weight } else { 0 })
       == model.share_at(visit.plan[id], so_far(visit.files)[id], visit.now)
-  } by {
-    prove visit.has_its_bytes(id)
   }
 }
 

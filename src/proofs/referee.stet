@@ -17,9 +17,6 @@ spec fn weight_by(edges: [Edge], tick: Int) -> Int {
 proof fn weight_between_edges(edges: [Edge], at: Int, tick: Int) {
   require 0 <= at <= edges.size, every i, edge in edges { (edge.tick <= tick) == (i < at) }
   claim weight_by(edges, tick) == edges[..at].sum(edge => edge.added_weight)
-
-  prove weight_by(edges[..at], tick) == edges[..at].sum(edge => edge.added_weight)
-  prove weight_by(edges[at..], tick) == 0
 }
 
 // While the weight stays the same, the bits of many ticks can be dealt at once.

@@ -49,13 +49,10 @@ proof fn needed_file_takes_rounds(visit: Confirmed, id: Size, parent: Size, late
   )
 
   timing = visit.timeline[id]
-  model.hints_come_first(visit.page, visit.plan, visit.visitor, visit.timeline, id)
   rounds_never_fall(visit, timing.arrived, visit.time)
   rounds_never_fall(visit, timing.arrived, landing(visit, id))
   rounds_never_fall(visit, landing(visit, parent), landing(visit, id))
   rounds_never_fall(visit, 2 * visit.visitor.round_trip, timing.first_byte)
-  prove rounds - later_rounds
-    <= link_at(visit, timing.arrived).rounds - link_at(visit, timing.first_byte).rounds
 }
 
 spec fn sure_bytes(page: Page, plan: Plan, rounds_after: [Int], after_early: Int, id: Int) -> Int {
