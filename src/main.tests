@@ -1,5 +1,5 @@
 // These tests run the real main on a simulated machine.
-import server/scenarios { CommandResult, run_command }
+import server/scenarios { CommandResult, run_command, write_file }
 
 const page_header = "file,kind,bytes,cost_ms,revealed_by,needed\n"
 const small_page = page_header + "index,document,1000,5,,yes\napp.js,script,500,7,index,yes\n"
@@ -127,4 +127,13 @@ test "a damaged page is refused or reported on" (position: u16, new_byte: u8?) {
   (page, plan) = page_csv.parse(input.utf8_lossy()) catch _ { return }
   study = Study { page, visitors: audience.draw(audience.default_connections(), 3, 1), min_gain: 1 }
   expect report.of(study, study.advise(plan)).contains("today")
+}
+
+test "a measured mix that takes turns between phones and offices keeps its phones" with scenarios {
+  rows = "phone,1,80,80,100,100,4,4\noffice,1,800,800,10,10,1,1\n".repeat(40)
+  with_tool(() => {
+    write_file("measured", mix_header + rows)
+    output = run_command("page --connections measured --visitors 40").stdout
+    expect output.contains("4x slowdown, usable at 398")
+  })
 }
