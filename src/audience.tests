@@ -44,3 +44,39 @@ test "refuses a connection that could never deliver a byte" {
     message: "min_kbps: must be 1 to 1000000000",
   }
 }
+
+// Each row's visitors can be told by their kbit/s, which is the row's number, counted from 1.
+fn numbered_rows(shares: [Int]) -> List<Connection> {
+  first = parse_connections(two_kinds)[0]
+  List.filled_by(shares.size, at => Connection {
+    ..first,
+    share: shares[at],
+    min_kbps: at + 1,
+    max_kbps: at + 1,
+  })
+}
+
+test "rows that recur in a pattern get about their share of the visitors between them" (seed: Int) {
+  var rng = random.new(seed)
+  (period, count) = (rng.between(2, 4), rng.between(300, 400))
+  pattern = List.filled_by(period, _ => rng.between(1, 3))
+  shares = List.filled_by(period * count * rng.between(1, 2), at => pattern[at % period])
+  visitors = draw(numbered_rows(shares), count, seed)
+  for place, share in pattern {
+    drawn = visitors.count(visitor => (visitor.kbps - 1) % period == place)
+
+    // A fair draw is this far out less than once in a billion times.
+    expect (drawn - count * share / pattern.sum()).abs() <= 70
+  }
+}
+
+test "no row is favored for where it's listed" {
+  shares = each([1, 1, 1], [1, 8, 1], [700, 299, 1], [1, 2, 3])
+  (count, seeds) = (each(1, 2, 4), 1000)
+  rows = numbered_rows(shares)
+  visitors = List.filled_by(seeds, seed => draw(rows, count, seed)).flatten()
+  for at, share in shares {
+    drawn = visitors.count(visitor => visitor.kbps == at + 1)
+    expect (drawn - seeds * count * share / shares.sum()).abs() <= 60
+  }
+}
