@@ -18,7 +18,7 @@
 - Processing time is rounded up to a whole tick.
 - Bandwidth is dealt in rounds, each of which offers every active download as many bytes as its weight. Bits short of a round carry over to the next tick, unless the link goes idle.
 - A download takes at least one tick, even if it's empty. What it doesn't use of its last tick's share goes to nobody.
-- Each kind of connection gets its share of the visitors to within one. The seed only decides their values within its ranges.
+- Each kind of connection gets its share of the visitors, rounded up or down. The seed decides which, with odds that match the fraction, and the visitors' values within its ranges. So a kind whose share is less than one visitor may get none.
 - An unknown column in either CSV file is refused.
 - Of the allowed changes to one file, each step takes the one that lowers the slowest tenth's average most. A change to several files is taken instead if it gains four times as much, or if no single file gains enough. The document's own fetch is never changed.
 - Visits outside the slowest tenth may get slower.

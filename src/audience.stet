@@ -58,18 +58,66 @@ fn Connection.draw_visitor(self, edit rng: random.Rng) -> Visitor {
   }
 }
 
-// Each kind of connection gets its share to within one visitor, so that luck doesn't decide how
-// many slow ones there are.
 pub fn draw(connections: [Connection], count: Amount, seed: Int) -> List<Visitor> {
   require not connections.is_empty()
 
-  all_shares = connections.sum(connection => connection.share)
-  var rng = random.new(seed), visitors = List<Visitor>(), shares_so_far = 0
-  for connection in connections {
-    shares_so_far += connection.share
-    end = Int(i128(count) * shares_so_far / all_shares)
-    while visitors.size < end { visitors.push(connection.draw_visitor(edit rng)) }
+  var rng = random.new(seed), visitors = List<Visitor>()
+  for at, its_count in head_counts(connections, count, seed) {
+    for _ in 0..its_count { visitors.push(connections[at].draw_visitor(edit rng)) }
   }
 
   visitors
+}
+
+// Returns how many of the visitors each kind of connection gets.
+//
+// A share seldom comes to a whole number of visitors. The fractions are pooled down the list, and
+// go by lot, with odds that match their sizes. Any fixed rule could fall into step with a pattern
+// in the rows, and leave out all the phones.
+fn head_counts(connections: [Connection], count: Amount, seed: Int) -> List<Int> {
+  require not connections.is_empty()
+  spec all_shares = connections.sum(connection => connection.share)
+  claim result.size == connections.size and result.sum() == count
+
+  // Each gets its share, rounded up or down.
+  claim every at, connection in connections {
+    (result[at] * all_shares - count * connection.share).abs() < all_shares
+  }
+
+  // A fraction is counted in parts, of which a visitor has this many.
+  whole = connections.sum(connection => connection.share)
+  var rng = random.new(~seed), counts = List<Int>(), pool = 0, holder: Size = 0
+  for at, connection in connections {
+    invariant counts.size == at and 0 <= pool < whole
+    invariant counts.sum() * whole + pool == count * connections[..at].sum(done => done.share)
+    invariant every done in 0..at {
+      (counts[done] * whole - count * connections[done].share).abs() < whole
+    }
+
+    // The pool's holder is still short of its share.
+    invariant if pool > 0 {
+      holder < at and counts[holder] * whole < count * connections[holder].share
+    }
+
+    counts.push(count * connection.share / whole)
+    fraction = count * connection.share % whole
+    if fraction == 0 { continue }
+    pool += fraction
+    if pool < whole {
+      if rng.below(pool) < fraction { holder = at }
+      continue
+    }
+
+    // Either this row or the holder gets a visitor, and the other holds what's left.
+    if rng.below(2 * whole - pool) < whole - fraction {
+      counts[holder] += 1
+      holder = at
+    } else {
+      counts[at] += 1
+    }
+
+    pool -= whole
+  }
+
+  counts
 }

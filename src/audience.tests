@@ -5,7 +5,7 @@ test "each connection gets its share of the visitors" (count: u8, seed: Int) {
   visitors = draw(parse_connections(two_kinds), count, seed)
   slow = visitors.count(visitor => visitor == Visitor { kbps: 10, round_trip: 50, slowdown: 4.5 })
   expect visitors.size == count
-  expect slow == Int(count).ceil_div(4)
+  expect Int(count) / 4 <= slow <= Int(count).ceil_div(4)
 }
 
 test "visitors cover their ranges, ends included" {
