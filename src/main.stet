@@ -61,6 +61,9 @@ fn run(options: Options) {
 
   study = Study { page, visitors, min_gain: options.min_gain }
   advice = study.advise(plan)
+  if advice.has_slipped {
+    Log.line("slowload: warning: a bug in the search's shortcuts may have cost it a better step")
+  }
 
   // This goes first, since the report would panic at some of the differences that it looks for.
   if options.check { check(study, advice) }

@@ -33,6 +33,8 @@ pub type Advice {
   pub readonly min_gain: PositiveAmount,
   pub readonly today: Trial,
   pub readonly steps: List<Step>,
+  // Whether the shortcuts named a step that isn't allowed, which only a bug can make them do.
+  pub readonly has_slipped: Bool = false,
 }
   claim @today.times.size > 0
   // Nobody who's in the slowest tenth, today or after a step, is slower than today.
@@ -258,11 +260,13 @@ fn Advice.shortcut(self, loader: Loader) -> Step? {
 
 // The proved rule has the last word. If the shortcuts have slipped, that costs time and not the
 // report.
-fn Advice.checked_step(self, loader: Loader, take step: Step) -> Step? {
+fn Advice.checked_step(edit self, loader: Loader, take step: Step) -> Step? {
   proved require @is_true_to_its_change(loader, step)
   claim if result is some(chosen) { @may_follow(loader, chosen) }
 
-  if @allows(step) { step } else { @next_step(loader) }
+  if @allows(step) { return step }
+  @has_slipped = true
+  @next_step(loader)
 }
 
 // This ends because each step lowers the slowest tenth's total time.

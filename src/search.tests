@@ -71,7 +71,7 @@ test "by the plain version, each change helps the slowest tenth and hurts nobody
   (study, first_plan) = any_study(seed)
   advice = study.advise(first_plan)
   today = study.plain_times(first_plan)
-  expect advice.today.times == today
+  expect advice.today.times == today and not advice.has_slipped
 
   first_slow = today.size - today.size.ceil_div(10)
   var plan = first_plan, before = today.sorted()
@@ -128,10 +128,11 @@ test "if the shortcuts name a change that isn't allowed, the best one is taken i
   harmful = Change { files: [2], hint: Hint { priority: :high } }
   useless = Change { files: [2], hint: Hint { priority: :low } }
   loader = Loader(study.page, study.visitors)
-  advice = Advice(loader, plan, study.min_gain)
+  var advice = Advice(loader, plan, study.min_gain)
   step = advice.checked_step(loader, advice.step(loader, each(harmful, useless)))
   expect step == study.plain_steps(plan, 1).first()
   expect (step is none) == (study.min_gain == 1000)
+  expect advice.has_slipped
 }
 
 // The search without its shortcuts. Unlike full_search.stet, it shares neither the search's loader

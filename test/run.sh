@@ -30,6 +30,7 @@ END
 expect_exit 0 "$PROGRAM" page.csv
 expect_text out '5,000 visitors'
 expect_text out 'hero.jpg: fetch early'
+diff /dev/null err
 
 # The work is spread over the cores, which mustn't change the answer.
 mv out first
