@@ -34,6 +34,12 @@ fn parse_file<T: Owned, E: Shown>(file: cli.File, parse: fn(Str) -> T fails E) -
 }
 
 fn check(study: Study, advice: Advice) {
+  claim if succeeds {
+    audit.mismatches(study, advice.today) == 0
+      and (every step in advice.steps { audit.mismatches(study, step.trial) == 0 })
+      and study.shortcuts_lose_nothing(advice.today.plan)
+  }
+
   count = audit.mismatches(study, advice.today)
     + advice.steps.sum(step => audit.mismatches(study, step.trial))
   if count > 0 {
@@ -46,6 +52,11 @@ fn check(study: Study, advice: Advice) {
 }
 
 fn run(options: Options) {
+  // With --check, a report is only made of advice that has passed it.
+  claim before report.of(its_study, its_advice) {
+    if options.check { check(its_study, its_advice) returned _ }
+  }
+
   (page, plan) = parse_file(options.page, page_csv.parse)
   connections = match options.connections {
     some(file) => parse_file(file, audience.parse_connections)
