@@ -1,7 +1,7 @@
 // The chain of waits that decided when one visit became usable.
 import ./page { FileId, Page, document }
 import ./referee { Confirmed }
-import ./timeline { Timeline, last_needed }
+import ./timeline { Timeline, Timing, last_needed }
 import ./units { Tick }
 import ./model
 
@@ -22,10 +22,14 @@ pub fn chain(visit: Confirmed) -> List<Wait> {
   claim every tick in 0..Int(visit.time) { times_counted(result, tick) == 1 }
   claim result.sum(wait => wait.to - wait.from) == visit.time
 
+  // Nothing is blamed on the wrong file or the wrong cause.
+  claim every wait in result { wait.happened_in(visit.timeline) }
+
   timeline = visit.timeline
   var waits = List<Wait>(), next: FileId? = last_needed(visit.page, timeline)
   while next is some(file) {
     invariant leads_back(waits, visit.time, if next is some(id) { timeline[id].done } else { 0 })
+    invariant every wait in waits { wait.happened_in(timeline) }
 
     timing = timeline[file]
     add(edit waits, Wait { file, cause: :processing, from: timing.started, to: timing.done })
@@ -53,6 +57,17 @@ pub fn chain(visit: Confirmed) -> List<Wait> {
 
   waits.reverse()
   waits
+}
+
+// The wait lasts just as long as its file is in the stage that it names.
+spec fn Wait.happened_in(self, timeline: [Timing]) -> Bool {
+  timing = timeline.get(@file) else return false
+  (@from, @to) == match @cause {
+    :round_trip => (timing.requested, timing.first_byte)
+    :download => (timing.first_byte, timing.arrived)
+    :queue => (max(timing.arrived, timing.discovered), timing.started)
+    :processing => (timing.started, timing.done)
+  }
 }
 
 spec fn times_counted(waits: [Wait], tick: Int) -> Int {

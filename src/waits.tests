@@ -68,3 +68,33 @@ test "a chain accounts for every tick of its visit, once" (seed: Int) {
     expect now == usable_at(page, timeline)
   }
 }
+
+test "a chain blames only what leads to the last needed file, and names each rival" (seed: Int) {
+  var rng = random.new(seed)
+  size = rng.between(1, 12)
+  (page, plan) = samples.any_page(edit rng, size)
+  visitor = samples.any_visitors(edit rng, 1)[0]
+  timeline = lanes.timelines(page, plan, [visitor])[0]
+  var later = last_needed(page, timeline)
+  for wait in reverse chain_of(page, plan, visitor, timeline) {
+    while later > wait.file { later = page.files[later].revealed_by else document }
+    expect later == wait.file
+
+    ticks = List.filled_by(size, id => ticks_in_the_way(page, timeline, wait, id))
+    named = rivals(page, timeline, wait).map(id => ticks[id])
+    expect named == ticks.filter(count => count > 0).sorted().reversed()
+  }
+}
+
+fn ticks_in_the_way(page: Page, timeline: Timeline, wait: Wait, id: FileId) -> Int {
+  var ticks = 0
+  for tick in wait.from..wait.to {
+    has_link = timeline[id].first_byte <= tick < timeline[id].arrived
+    has_main_thread =
+      page.files[id].kind.uses_main_thread and timeline[id].started <= tick < timeline[id].done
+    if wait.cause is :download and has_link and id != wait.file { ticks += 1 }
+    if wait.cause is :queue and has_main_thread { ticks += 1 }
+  }
+
+  ticks
+}
