@@ -121,3 +121,48 @@ fn plain_figures(study: Study, plan: Plan) -> (Int, Int) {
   tenth = times.size.ceil_div(10)
   (times.last_items(tenth).sum() / tenth, times[(times.size - 1) / 2])
 }
+
+test "the spread, the histogram and the average waits are the plain version's" (seed: Int) {
+  var rng = random.new(seed)
+  (size, count) = (rng.between(2, 7), rng.between(1, 25))
+  (page, today) = samples.any_kind_of_page(edit rng, size)
+  study = Study { page, visitors: samples.any_visitors(edit rng, count), min_gain: 1 }
+  advice = study.advise(today)
+  plans: List<Plan> = if advice.steps.is_empty() { [today] } else { [today, advice.outcome().plan] }
+  text = of(study, advice)
+
+  for index, plan in plans {
+    timelines = study.visitors.map(visitor => plain.load(page, plan, visitor))
+    times = timelines.map(timeline => usable_at(page, timeline))
+    expect rows_under(text, "Time until", 0)[1 + index]
+      == [0, 25, 50, 75, 90, 99, 100].map(percent => least_time_for(times, percent))[..]
+
+    buckets = rows_under(text, "Visits by", 0)[1..]
+    expect buckets.sum(row => row[2 + index]) == count
+    for row in buckets {
+      expect row[2 + index] == times.count(time => row[0] <= time <= row[1])
+    }
+
+    slow = slowest.tenth(times).flat_map(at => {
+      visit = referee.confirm(page, plan, study.visitors[at], timelines[at], times[at])
+      waits.chain(visit else panic("the timeline is the plain version's"))
+    })
+
+    expect rows_under(text, "What the slowest", index).flatten() == Cause.all.map(cause => {
+      slow.filter(wait => wait.cause == cause).sum(wait => wait.ticks()) / count.ceil_div(10)
+    })
+  }
+}
+
+// Returns the numbers on each line of a table. `index` chooses among those whose titles begin
+// alike.
+fn rows_under(report: Str, title: Str, index: Size) -> List<List<Int>> {
+  section = report.split_text("\n\n").filter(part => part.starts_with(title))[index]
+  section.replace(",", "").lines()[1..].map(line => line.words().filter_map(word => word.to_int()))
+}
+
+// The least time that at least this share of the visits are within.
+fn least_time_for(times: [LoadTime], percent: Int) -> Int {
+  enough = times.filter(limit => 100 * times.count(time => time <= limit) >= percent * times.size)
+  enough.min() else panic("every visit is within the slowest one's time")
+}
