@@ -11,6 +11,10 @@ fn with_tool(scene: fn()) {
     ("orphan", small_page + "lost.js,script,1,1,,no\n"),
     ("mix", mix_header + "office,9,800,800,10,10,1,1\nphone,1,80,80,100,100,4,4\n"),
     ("moon", mix_header + "far,1,800,800,600000000,600000000,1,1\n"),
+    (
+      "mostly_near",
+      mix_header + "near,99,800,800,9,9,1,1\nfar,1,800,800,600000000,600000000,1,1\n",
+    ),
   ]
   scenarios.run(
     main,
@@ -114,7 +118,7 @@ test "bad input exits with 2, and says where" with scenarios {
     expect run_command("orphan") == refusal("orphan: line 4: nothing reveals lost.js")
     expect run_command("page --connections page")
       == refusal("page: line 1: unknown column \"file\"")
-    expect run_command("page --connections moon")
+    expect run_command("page --connections {each("moon", "mostly_near")}")
       == refusal("a visit could take over 1,000,000,000 ms, which is too long to simulate")
     expect run_command("page --visitors 0").exit_code == 2
   })

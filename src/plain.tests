@@ -54,6 +54,12 @@ test "scripts run one at a time, in the page's order, while images decode beside
   expect timeline.map(timing => timing.started) == [20, 66, 76, 36, 39]
 }
 
+test "only fonts and images go ahead while the main thread is busy" {
+  kind = each("document", "style", "script", "data", "font", "image")
+  timeline = load_rows([index, "a,script,0,30,index,yes,,", "b,{kind},0,1,index,yes,,"])
+  expect timeline[2].started == if kind == "font" or kind == "image" { 36 } else { 66 }
+}
+
 test "a slow device takes longer to process, rounded up to a tick" {
   expect load_rows([index], Visitor { ..steady, slowdown: 2.5 })[0].done == 20 + 13
 }
