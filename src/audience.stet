@@ -90,9 +90,6 @@ fn head_counts(connections: [Connection], count: Amount, seed: Int) -> List<Int>
   for at, connection in connections {
     invariant counts.size == at and 0 <= pool < whole
     invariant counts.sum() * whole + pool == count * connections[..at].sum(done => done.share)
-    invariant every done in 0..at {
-      (counts[done] * whole - count * connections[done].share).abs() < whole
-    }
 
     // The pool's holder is still short of its share.
     invariant if pool > 0 {

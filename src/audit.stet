@@ -43,10 +43,6 @@ fn mismatches_from(study: Study, trial: Trial, first: Size) -> Size {
   timelines = lanes.timelines(study.page, trial.plan, visitors)
   var count = 0
   for k, visitor in visitors {
-    invariant if count == 0 {
-      every visit in first..first + k { has_plain_time(study, trial, visit) }
-    }
-
     expected = plain.load(study.page, trial.plan, visitor)
     if timelines[k] != expected or trial.times[first + k] != usable_at(study.page, expected) {
       count += 1

@@ -29,7 +29,6 @@ pub fn chain(visit: Confirmed) -> List<Wait> {
   var waits = List<Wait>(), next: FileId? = last_needed(visit.page, timeline)
   while next is some(file) {
     invariant leads_back(waits, visit.time, if next is some(id) { timeline[id].done } else { 0 })
-    invariant every wait in waits { wait.happened_in(timeline) }
 
     timing = timeline[file]
     add(edit waits, Wait { file, cause: :processing, from: timing.started, to: timing.done })
@@ -52,6 +51,7 @@ pub fn chain(visit: Confirmed) -> List<Wait> {
       break
     }
 
+    // An early fetch always goes out before it's discovered, so this file isn't one.
     proof model.hints_come_first(visit.page, visit.plan, visit.visitor, timeline, file)
   }
 
