@@ -65,6 +65,17 @@ test "refuses wrong values" {
   expect complaint(top + "a,image,999999901,1,index,no,,")
     == "line 3: the page is over 1,000,000,000 bytes"
   expect complaint(top + "a,image,-1,1,index,no,,") == "line 3: bytes: must be 0 to 1000000000"
-  expect complaint(top + "a,video,1,1,index,no,,").starts_with("line 3: kind: must be one of")
   expect complaint(top + "a,image").starts_with("line 3: ")
+}
+
+test "refuses a wrong word, and lists the allowed ones" {
+  one_of = "must be one of the allowed values"
+  expect complaint(top + "a,video,1,1,index,no,,")
+    == "line 3: kind: {one_of} (document, style, script, data, font, image)"
+  expect complaint(top + "a,font,1,1,index,Yes,,") == "line 3: needed: {one_of} (yes, no)"
+  expect complaint(top + "a,font,1,1,index,,,")
+    == "line 3: needed: is empty, but {one_of} (yes, no)"
+  expect complaint(top + "a,font,1,1,index,no,top,")
+    == "line 3: priority: {one_of} (low, normal, high)"
+  expect complaint(top + "a,font,1,1,index,no,,maybe") == "line 3: early: {one_of} (yes, no)"
 }

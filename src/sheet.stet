@@ -16,9 +16,10 @@ pub fn rows<T: csv.Csv + Owned>(text: Str, optional_columns: [Str] = []) -> List
     fail match e {
       Mistake(mistake) => mistake
       csv.ParseError(error) => Mistake { line: error.line, message: "{error.kind.message()}" }
-      csv.RecordError(error) => Mistake {
-        line: error.line,
-        message: "{error.column}: {error.message}",
+      csv.RecordError(error) => {
+        // For a column of fixed words, the hint lists them.
+        hint = if error.hint.is_empty() { "" } else { " ({error.hint})" }
+        Mistake { line: error.line, message: "{error.column}: {error.message}{hint}" }
       }
     }
   }
