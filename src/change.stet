@@ -26,6 +26,38 @@ pub fn Change.applied_to(self, take plan: Plan) -> Plan {
   plan
 }
 
+// Returns a change for each file that differs, in the page's order.
+pub fn between(before: Plan, after: Plan) -> List<Change> {
+  require before.size == after.size
+  claim every change in result { change.is_difference(before, after) }
+  claim every id in 0..after.size {
+    before[id] == after[id] or any change in result { change.files.has(id) }
+  }
+
+  var changes = List<Change>()
+  for id, fetch in after {
+    if fetch == before[id] { continue }
+    hint = Hint {
+      is_early: if fetch.is_early == before[id].is_early { none } else { fetch.is_early },
+      priority: if fetch.priority == before[id].priority { none } else { fetch.priority },
+    }
+
+    changes.push(Change { files: [id], hint })
+  }
+
+  changes
+}
+
+// Says that the change is to one file, and names all that differs about it, and nothing else.
+spec fn Change.is_difference(self, before: Plan, after: Plan) -> Bool {
+  [id] = @files else return false
+  (some(was), some(now)) = (before.get(id), after.get(id)) else return false
+  was != now
+    and @hint.applied_to(was) == now
+    and @hint.is_early != was.is_early
+    and @hint.priority != was.priority
+}
+
 // Returns every way to fetch one file differently. The document has no hint to change.
 pub fn of_one_file(plan: Plan) -> List<Change> {
   var changes = List<Change>()

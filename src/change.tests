@@ -21,3 +21,12 @@ test "groups are siblings or the whole page, and hold only the files that change
   early = of_groups(page, plan).filter(change => change.hint == Hint { is_early: true })
   expect early.map(change => change.files) == [[1], [1, 3], [4, 5]]
 }
+
+test "the changes between two plans name only what differs, in the page's order" {
+  (early, low) = (Fetch { is_early: true }, Fetch { priority: :low })
+  expect between([Fetch {}, early, low, early, low], [Fetch {}, low, Fetch {}, Fetch {}, low]) == [
+    Change { files: [1], hint: Hint { is_early: false, priority: :low } },
+    Change { files: [2], hint: Hint { priority: :normal } },
+    Change { files: [3], hint: Hint { is_early: false } },
+  ]
+}

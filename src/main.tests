@@ -51,6 +51,10 @@ test "the whole report" with scenarios {
                       398            47  as it is today
          1            278   120      32  app.js: fetch early
 
+    What to ship
+      app.js: fetch early
+      Early fetches: 0 today, 1 after.
+
     What the slowest tenth waits for today, on average
       round trips         200
       downloads           150
@@ -91,6 +95,7 @@ test "says so when nothing gains enough" with scenarios {
   with_tool(() => {
     output = run_command("page --connections mix --visitors 10 --min-gain 121").stdout
     expect output.contains("No change is recommended.") and not output.contains("changed")
+    expect not output.contains("What to ship")
   })
 }
 
@@ -139,5 +144,52 @@ test "a measured mix that takes turns between phones and offices keeps its phone
     write_file("measured", mix_header + rows)
     output = run_command("page --connections measured --visitors 40").stdout
     expect output.contains("4x slowdown, usable at 398")
+  })
+}
+
+const long_header = "file,kind,bytes,cost_ms,revealed_by,needed,priority,early"
+
+const shop = """
+  {long_header}
+  index.html,document,10000,5,,yes,high,no
+  site.css,style,17000,5,index.html,yes,normal,no
+  app.js,script,42000,60,index.html,yes,normal,no
+  list.json,data,7000,10,app.js,yes,normal,no
+  hero.jpg,image,19000,5,list.json,yes,low,no
+  ads.js,script,53000,50,index.html,no,normal,no
+
+  """
+
+const ten_visitors = "--connections mix.csv --visitors 10"
+
+// The slowest tenth of `ten_visitors` is one phone.
+fn with_page(page: Str, scene: fn()) {
+  mix = mix_header + "office,9,20000,20000,20,20,1,1\nphone,1,800,800,200,200,4,4\n"
+  scenarios.run(main, autostart: false, files: [("page.csv", page), ("mix.csv", mix[..])], scene)
+}
+
+// Returns the rows of a report's table of steps, and its list of what to ship.
+fn advice_in(report: Str) -> Text {
+  (_, some(rest)) = report.cut_text("median  change\n") else panic("there are steps")
+  rest.cut_text("\n\nWhat the slowest tenth").0
+}
+
+test "lists what to ship in the page's order, with each file once" with scenarios {
+  with_page(shop, () => {
+    expect advice_in(run_command("page.csv {ten_visitors}").stdout) == """
+                      2,490           243  as it is today
+           1          2,000   490     219  app.js: fetch early, high priority
+           2          1,727   273     196  hero.jpg: fetch early, normal priority
+           3          1,465   262     150  list.json: fetch early
+           4          1,422    43     148  ads.js: low priority
+           5          1,375    47     146  list.json: low priority
+
+      What to ship
+        app.js: fetch early, high priority
+        list.json: fetch early, low priority
+        hero.jpg: fetch early, normal priority
+        ads.js: low priority
+        Early fetches: 0 today, 3 after.
+      """
   })
 }

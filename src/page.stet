@@ -54,3 +54,5 @@ pub data Fetch { priority: Priority = :normal, is_early: Bool = false }
 
 // How each file is fetched, by FileId.
 pub type Plan = List<Fetch>
+
+pub fn early_count(plan: [Fetch]) -> Int { plan.count(fetch => fetch.is_early) }

@@ -6,7 +6,7 @@ import unicode
 import ./audience { Visitor }
 import ./change { Change }
 import ./lanes
-import ./page { FileId, Page }
+import ./page { FileId, Page, early_count }
 import ./referee { Confirmed }
 import ./search { Advice, Study, Trial }
 import ./slowest { percentile }
@@ -20,8 +20,9 @@ pub fn of(study: Study, advice: Advice) -> Text {
     spread(study, advice),
     histogram(advice),
     changes(study, advice),
-    chains(study, advice.today, "today"),
   ]
+  if not advice.steps.is_empty() { sections.push(what_to_ship(study.page, advice)) }
+  sections.push(chains(study, advice.today, "today"))
   if not advice.steps.is_empty() {
     sections.push(chains(study, advice.outcome(), "after the changes"))
   }
@@ -149,6 +150,13 @@ fn changes(study: Study, advice: Advice) -> Text {
 
   "Recommended changes, to make in this order, with the slowest tenth's average after each\n"
     + indented_table(rows, [:right, :right, :right, :right])
+}
+
+fn what_to_ship(page: Page, advice: Advice) -> Text {
+  (today, after) = (advice.today.plan, advice.outcome().plan)
+  lines = change.between(today, after).map(change => "  {describe_change(page, change)}\n")
+  counts = "{early_count(today).with_commas()} today, {early_count(after).with_commas()} after"
+  "What to ship\n{lines.join("")}  Early fetches: {counts}.\n"
 }
 
 fn describe_change(page: Page, change: Change) -> Text {

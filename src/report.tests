@@ -102,6 +102,29 @@ test "making each change as it's printed gives the times that are printed beside
   }
 }
 
+test "making what's listed to ship gives the plan whose times are reported as changed" (seed: Int) {
+  var rng = random.new(seed)
+  (size, count) = (rng.between(2, 7), rng.between(1, 25))
+  (page, today) = samples.any_kind_of_page(edit rng, size)
+  study = Study { page, visitors: samples.any_visitors(edit rng, count), min_gain: 1 }
+  advice = study.advise(today)
+  sections = of(study, advice).split_text("\n\n").filter(part => part.starts_with("What to ship"))
+  expect sections.size == min(advice.steps.size, 1)
+  [section] = sections else return
+
+  lines = section.lines()
+  var plan = copy today
+  for line in lines[1..lines.size - 1] {
+    before = copy plan
+    follow(line, page, edit plan)
+    expect plan != before
+  }
+
+  expect plan == advice.outcome().plan
+  [was, now] = [today, plan].map(its => its.count(fetch => fetch.is_early)) else panic("two plans")
+  expect lines.last() == "  Early fetches: {was} today, {now} after."
+}
+
 // Does what a line such as "f1, f2: fetch early, low priority" says.
 fn follow(line: Str, page: Page, edit plan: [Fetch]) {
   for id, file in page.files {
