@@ -16,8 +16,8 @@ pub fn Study.shortcuts_lose_nothing(self, plan: Plan) -> Bool {
 fn Advice.next_step(self, loader: Loader) -> Step? {
   claim if result is some(step) { @may_follow(loader, step) }
 
-  single = @best_step(loader, change.of_one_file(@outcome().plan))
-  group = @best_step(loader, change.of_groups(loader.page, @outcome().plan)) else return single
+  single = @best_step(loader, @singles())
+  group = @best_step(loader, @groups(loader.page)) else return single
   if single is some(step) and @gain(group) < group_premium * @gain(step) { return step }
   @trimmed(loader, group)
 }

@@ -193,3 +193,40 @@ test "lists what to ship in the page's order, with each file once" with scenario
       """
   })
 }
+
+test "changes only what may_change allows" with scenarios {
+  page = """
+    {long_header},may_change
+    index.html,document,10000,5,,yes,high,no,{each("", "nothing")}
+    site.css,style,19000,5,index.html,yes,normal,no,
+    app.js,script,59000,40,index.html,yes,normal,no,both
+    list.json,data,13000,10,app.js,yes,normal,no,early
+    hero.jpg,image,27000,5,list.json,yes,low,no,priority
+    ads.js,script,34000,50,index.html,no,normal,no,nothing
+    """
+  with_page(page, () => {
+    result = run_command("page.csv {ten_visitors} --check")
+    expect result.exit_code == 0 and result.stderr == ""
+    expect advice_in(result.stdout) == """
+                      2,660           246  as it is today
+           1          2,251   409     212  app.js: fetch early, high priority
+           2          2,078   173     169  list.json: fetch early
+           3          1,965   113     166  site.css: low priority
+
+      What to ship
+        site.css: low priority
+        app.js: fetch early, high priority
+        list.json: fetch early
+        Early fetches: 0 today, 2 after.
+      """
+  })
+}
+
+test "another word in may_change is bad input, even for the document" with scenarios {
+  with_page("{long_header},may_change\nindex.html,document,10000,5,,yes,high,no,maybe", () => {
+    expect run_command("page.csv") == refusal(
+      "page.csv: line 2: may_change: must be one of the allowed values "
+        + "(both, priority, early, nothing)"
+    )
+  })
+}

@@ -15,6 +15,14 @@ pub table Kind | uses_main_thread: Bool | verb: Str {
   image        | false                  | "decode"
 }
 
+// What the advice may change about how a file is fetched. Its timing is whether that's early.
+pub table Freedom | of_priority: Bool | of_timing: Bool {
+  both            | true              | true
+  priority        | true              | false
+  early           | false             | true
+  nothing         | false             | false
+}
+
 pub data File {
   name: Text,
   kind: Kind,
@@ -22,6 +30,7 @@ pub data File {
   cost: Amount,  // Ticks of processing on the office machine.
   revealed_by: FileId?,
   is_needed: Bool,  // The page is usable once all such files are processed.
+  may_change: Freedom = :both,
 }
 
 pub data Page { files: List<File> } where is_well_formed(files)

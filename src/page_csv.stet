@@ -1,6 +1,6 @@
 // Reads the list of a page's files.
 import csv
-import ./page { Fetch, File, FileId, Kind, Page, Plan, Priority }
+import ./page { Fetch, File, FileId, Freedom, Kind, Page, Plan, Priority }
 import ./sheet { Mistake }
 import ./units { Amount, max_amount }
 
@@ -15,6 +15,7 @@ data Row {
   needed: Answer,
   priority: Priority?,
   early: Answer?,
+  may_change: Freedom?,
 }
 
 Row is csv.Csv
@@ -49,7 +50,7 @@ fn spread_need(edit files: [File]) {
 // Returns the page, and the plan by which it's fetched today.
 pub fn parse(text: Str) -> (Page, Plan) {
   var files = List<File>(), plan = List<Fetch>(), ids = Map<Text, FileId>(), total_bytes = 0
-  for (line, row) in sheet.rows<Row>(text, optional_columns: ["priority", "early"]) {
+  for (line, row) in sheet.rows<Row>(text, optional_columns: ["priority", "early", "may_change"]) {
     if row.problem(ids) is some(message) { fail Mistake { line, message } }
     total_bytes += row.bytes
     if total_bytes > max_amount {
@@ -65,6 +66,7 @@ pub fn parse(text: Str) -> (Page, Plan) {
       cost: row.cost_ms,
       revealed_by: row.revealed_by.map(name => ids[name]),
       is_needed: row.needed is :yes,
+      may_change: row.may_change else :both,
     })
   }
 

@@ -25,6 +25,15 @@ test "the columns for the plan are optional" {
   expect plan == [Fetch { priority: :normal, is_early: false }]
 }
 
+test "may_change is optional, and both by default" {
+  (page, _) = parse(
+    "file,kind,bytes,cost_ms,revealed_by,needed,may_change\nindex,document,1,1,,yes,\n"
+      + Freedom.all.map(word => "{word},font,1,1,index,no,{word}\n").join("")
+  )
+  expect page.files.map(file => file.may_change) == [:both, :both, :priority, :early, :nothing]
+  expect parse(top).0.files[0].may_change == :both
+}
+
 test "whatever leads to a needed file is needed" {
   (page, _) = parse(
     top

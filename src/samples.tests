@@ -2,7 +2,7 @@
 import random
 import ./audience { Slowdown, Visitor }
 import ./lanes
-import ./page { Fetch, File, Kind, Page, Plan, Priority }
+import ./page { Fetch, File, Freedom, Kind, Page, Plan, Priority }
 import ./page_csv
 import ./units { max_amount }
 
@@ -69,6 +69,12 @@ pub fn any_ordinary_page(edit rng: random.Rng, size: Size) -> (Page, Plan) {
 // Few of `any_page`'s are ordinary, and half of these are.
 pub fn any_kind_of_page(edit rng: random.Rng, size: Size) -> (Page, Plan) {
   if rng.chance(0.5) { any_page(edit rng, size) } else { any_ordinary_page(edit rng, size) }
+}
+
+// Half of these pages limit what may change about their files.
+pub fn maybe_restricted(edit rng: random.Rng, page: Page) -> Page {
+  if rng.chance(0.5) { return page }
+  Page { files: page.files.map(file => File { ..file, may_change: Freedom.all[rng.below(4)] }) }
 }
 
 // Their links range from several ticks for one round to a whole page in one tick.

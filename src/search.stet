@@ -4,6 +4,7 @@ part full_search
 import ./audience { Visitor }
 import ./change { Change }
 import ./draft { Draft, Suspects }
+import ./limits { Limits }
 import ./loader { Loader, VisitId }
 import ./page { Page, Plan }
 import ./screen { Prospect, Screen }
@@ -31,6 +32,7 @@ pub data Step { change: Change, trial: Trial }
 
 pub type Advice {
   pub readonly min_gain: PositiveAmount,
+  pub readonly limits: Limits,
   pub readonly today: Trial,
   pub readonly steps: List<Step>,
   // Whether the shortcuts named a step that isn't allowed, which only a bug can make them do.
@@ -52,6 +54,10 @@ pub type Advice {
   claim every i, step in @steps {
     step.change.turns(trial_before(@today, @steps, i).plan, step.trial.plan)
   }
+  // Each step keeps to the limits.
+  claim every i, step in @steps {
+    @limits.are_kept(trial_before(@today, @steps, i).plan, step.trial.plan)
+  }
 
 spec fn trial_before(today: Trial, steps: [Step], i: Int) -> Trial {
   require 0 <= i <= steps.size
@@ -70,7 +76,7 @@ spec fn spares(before: [LoadTime], after: [LoadTime]) -> Bool {
 fn Advice.new(loader: Loader, plan: Plan, min_gain: PositiveAmount) -> Advice {
   require not loader.visitors.is_empty()
 
-  Advice { min_gain, today: Trial.of(loader, plan), steps: [] }
+  Advice { min_gain, limits: Limits(loader.page), today: Trial.of(loader, plan), steps: [] }
 }
 
 pub fn Advice.outcome(self) -> read Trial {
@@ -95,6 +101,7 @@ spec fn Advice.is_worth_taking(self, step: Step) -> Bool {
   @exact_gain(step) >= @min_gain * before.size.ceil_div(10)
     and spares(@today.times, after)
     and slowest.no_rank_rises(before, after)
+    and @limits.are_kept(trial_before(@today, @steps, @steps.size).plan, step.trial.plan)
 }
 
 fn Advice.allows(self, step: Step) -> Bool {
@@ -103,6 +110,14 @@ fn Advice.allows(self, step: Step) -> Bool {
   @gain(step) >= @least_gain()
     and is_spared(@today.times, step.trial.times)
     and slowest.keeps_ranks(@outcome().times, step.trial.times)
+    and @limits.allow(@outcome().plan, step.trial.plan)
+}
+
+// The changes to try next.
+fn Advice.singles(self) -> List<Change> { @limits.narrow(change.of_one_file(@outcome().plan)) }
+
+fn Advice.groups(self, page: Page) -> List<Change> {
+  @limits.narrow(change.of_groups(page, @outcome().plan))
 }
 
 fn Advice.add(edit self, take step: Step) {
@@ -233,9 +248,9 @@ fn Search.judge(self, edit contest: Contest, screen: Screen, take prospects: Lis
 fn Search.next(self) -> Proposal? {
   claim if result is some(proposal) { @is_honest(proposal) }
 
-  var changes = change.of_one_file(@current.plan)
+  var changes = @advice.singles()
   var contest = Contest { first_group: changes.size }
-  changes.append(change.of_groups(@loader.page, @current.plan))
+  changes.append(@advice.groups(@loader.page))
   screen = Screen(@loader, @current.plan, @advice.outcome().times, @advice.today.times)
 
   // The most promising go first, so that the rest have a high mark to beat.

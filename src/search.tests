@@ -1,5 +1,6 @@
 import random
 import ./change { Hint }
+import ./page { File }
 import ./plain
 import ./samples { page_of, steady }
 import ./timeline { usable_at }
@@ -62,7 +63,24 @@ fn any_study(seed: Int, most_visitors: Int = 32) -> (Study, Plan) {
   var rng = random.new(seed)
   (size, count) = (rng.between(2, 7), rng.between(1, most_visitors))
   (page, plan) = samples.any_kind_of_page(edit rng, size)
-  (Study { page, visitors: samples.any_visitors(edit rng, count), min_gain: 1 }, plan)
+  visitors = samples.any_visitors(edit rng, count)
+  (Study { page: samples.maybe_restricted(edit rng, page), visitors, min_gain: 1 }, plan)
+}
+
+test "no step changes what may_change forbids" (seed: Int) {
+  (study, today) = any_study(seed)
+  for step in study.advise(today).steps {
+    for id, fetch in step.trial.plan {
+      match study.page.files[id].may_change {
+        :both => {}
+        :priority => expect fetch.is_early == today[id].is_early
+        :early => expect fetch.priority == today[id].priority
+        :nothing => expect fetch == today[id]
+      }
+    }
+
+    expect step.trial.plan[0] == today[0]
+  }
 }
 
 test "by the plain version, each change helps the slowest tenth and hurts nobody in it" (
@@ -135,11 +153,22 @@ test "if the shortcuts name a change that isn't allowed, the best one is taken i
   expect advice.has_slipped
 }
 
+test "a step that gains is turned down if it breaks the limits" {
+  (page, plan) = page_of([index, "a,script,500,7,index,yes,,"])
+  fixed = Page { files: [page.files[0], File { ..page.files[1], may_change: :priority }] }
+  visitors = [steady]
+  loader = Loader(fixed, visitors)
+  var advice = Advice(loader, plan, 1)
+  step = advice.step(loader, Change { files: [1], hint: Hint { is_early: true } })
+  expect advice.gain(step) == 15
+  expect advice.checked_step(loader, step) is none
+}
+
 // The search without its shortcuts. Unlike full_search.stet, it shares neither the search's loader
-// nor its rule for a step.
+// nor its rule for a step, nor how it applies the limits.
 fn Study.plain_steps(self, plan: Plan, most_steps: Int) -> List<Step> {
   today = Trial { plan, times: lanes.usable_times(@page, plan, @visitors) }
-  var advice = Advice { min_gain: @min_gain, today, steps: [] }
+  var advice = Advice { min_gain: @min_gain, limits: Limits(@page), today, steps: [] }
   while advice.steps.size < most_steps and @plain_next(advice) is some(step) {
     advice.steps.push(step)
   }
@@ -168,12 +197,24 @@ fn Study.plain_next(self, advice: Advice) -> Step? {
 // Of changes that gain the same, the one that does most for those who are slow now wins.
 fn Study.plain_best(self, advice: Advice, changes: [Change], least_gain: Int) -> Step? {
   slow_visits = slowest.tenth(advice.outcome().times)
-  steps = changes.map(change => @plain_step(advice, change))
+  steps =
+    changes.filter_map(change => @within_limits(change)).map(change => @plain_step(advice, change))
   allowed =
     steps.filter(step => advice.plain_gain(step) >= least_gain and advice.is_harmless(step.trial))
   allowed.min_by(
     step => (-advice.plain_gain(step), slow_visits.sum(visit => step.trial.times[visit]))
   )
+}
+
+fn Study.within_limits(self, change: Change) -> Change? {
+  files = change.files.filter(id => match @page.files[id].may_change {
+    :both => true
+    :priority => change.hint.is_early is none
+    :early => change.hint.priority is none
+    :nothing => false
+  })
+
+  if files.is_empty() { none } else { Change { ..change, files } }
 }
 
 fn Study.plain_step(self, advice: Advice, change: Change) -> Step {
