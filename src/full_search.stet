@@ -4,7 +4,7 @@ part of search
 // Says whether the shortcuts choose the same step as this does, each time, and stop when it does.
 pub fn Study.shortcuts_lose_nothing(self, plan: Plan) -> Bool {
   loader = Loader(@page, @visitors)
-  var advice = Advice(loader, plan, @min_gain)
+  var advice = Advice(loader, plan, @min_gain, @max_early)
   while advice.next_step(loader) is some(step) {
     if advice.shortcut(loader) != step { return false }
     advice.add(step)

@@ -7,6 +7,7 @@ import system
 import ./audience
 import ./audit
 import ./lanes
+import ./limits
 import ./page_csv
 import ./report
 import ./search { Advice, Study }
@@ -21,6 +22,7 @@ data Options {
   seed: Int = 1,                    // draw different visitors
   // the least that a change has to take off the slowest tenth's average
   min_gain: PositiveAmount = 10,
+  max_early: limits.Count?,  // the most early fetches to go up to, counting today's
   check: Bool,  // also repeat the search and its visits with no shortcuts, which is slow
 }
 
@@ -70,7 +72,7 @@ fn run(options: Options) {
     )
   }
 
-  study = Study { page, visitors, min_gain: options.min_gain }
+  study = Study { page, visitors, min_gain: options.min_gain, max_early: options.max_early }
   advice = study.advise(plan)
   if advice.has_slipped {
     Log.line("slowload: warning: a bug in the search's shortcuts may have cost it a better step")

@@ -230,3 +230,72 @@ test "another word in may_change is bad input, even for the document" with scena
     )
   })
 }
+
+const tiles = """
+  {long_header}
+  index.html,document,10000,5,,yes,high,no
+  app.js,script,20000,40,index.html,yes,high,yes
+  tile-1.jpg,image,6000,2,app.js,yes,normal,no
+  tile-2.jpg,image,7000,2,app.js,yes,normal,no
+  tile-3.jpg,image,8000,2,app.js,yes,normal,no
+  """
+
+test "a change to several files isn't tried if it would break --max-early" with scenarios {
+  with_page(tiles, () => {
+    expect advice_in(run_command("page.csv {ten_visitors} --max-early 2").stdout) == """
+                      1,178           120  as it is today
+           1          1,111    67     117  tile-3.jpg: fetch early, low priority
+
+      What to ship
+        tile-3.jpg: fetch early, low priority
+        Early fetches: 1 today, 2 after.
+      """
+    expect advice_in(run_command("page.csv {ten_visitors} --max-early 4").stdout) == """
+                      1,178           120  as it is today
+           1            819   359      92  tile-1.jpg, tile-2.jpg, tile-3.jpg: fetch early, low priority
+
+      What to ship
+        tile-1.jpg: fetch early, low priority
+        tile-2.jpg: fetch early, low priority
+        tile-3.jpg: fetch early, low priority
+        Early fetches: 1 today, 4 after.
+      """
+  })
+}
+
+test "a page that's over --max-early gets steps that make no file early" with scenarios {
+  page = """
+    {long_header},may_change
+    index.html,document,10000,5,,yes,high,no,
+    site.css,style,17000,5,index.html,yes,normal,yes,priority
+    app.js,script,42000,60,index.html,yes,normal,no,
+    list.json,data,7000,10,app.js,yes,normal,no,
+    hero.jpg,image,19000,5,list.json,yes,low,no,
+    ads.js,script,53000,50,index.html,no,normal,yes,
+    """
+  with_page(page, () => {
+    expect advice_in(run_command("page.csv {ten_visitors} --max-early 0").stdout) == """
+                      2,430           238  as it is today
+           1          2,170   260     226  app.js: high priority
+           2          1,995   175     220  ads.js: stop fetching early, low priority
+           3          1,971    24     220  site.css: low priority
+           4          1,958    13     220  list.json: high priority
+
+      What to ship
+        site.css: low priority
+        app.js: high priority
+        list.json: high priority
+        ads.js: stop fetching early, low priority
+        Early fetches: 2 today, 1 after.
+      """
+  })
+}
+
+test "--max-early takes any whole number from 0" with scenarios {
+  with_page(shop, () => {
+    command = "page.csv {ten_visitors}"
+    expect run_command("{command} --max-early {Int.max_value()}") == run_command(command)
+    result = run_command("{command} --max-early {each("-1", "1.5", "few")}")
+    expect result.exit_code == 2 and result.stdout == "" and result.stderr.contains("--max-early")
+  })
+}

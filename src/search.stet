@@ -4,7 +4,7 @@ part full_search
 import ./audience { Visitor }
 import ./change { Change }
 import ./draft { Draft, Suspects }
-import ./limits { Limits }
+import ./limits { Count, Limits }
 import ./loader { Loader, VisitId }
 import ./page { Page, Plan }
 import ./screen { Prospect, Screen }
@@ -22,6 +22,7 @@ pub data Study {
   page: Page,
   visitors: List<Visitor>,
   min_gain: PositiveAmount,  // The ticks that a change has to take off the slowest tenth's average.
+  max_early: Count? = none,
 } where not visitors.is_empty()
 
 // A plan, and when the page is usable for each visitor under it.
@@ -73,10 +74,15 @@ spec fn spares(before: [LoadTime], after: [LoadTime]) -> Bool {
   }
 }
 
-fn Advice.new(loader: Loader, plan: Plan, min_gain: PositiveAmount) -> Advice {
+fn Advice.new(loader: Loader, plan: Plan, min_gain: PositiveAmount, max_early: Count?) -> Advice {
   require not loader.visitors.is_empty()
 
-  Advice { min_gain, limits: Limits(loader.page), today: Trial.of(loader, plan), steps: [] }
+  Advice {
+    min_gain,
+    limits: Limits(loader.page, max_early),
+    today: Trial.of(loader, plan),
+    steps: [],
+  }
 }
 
 pub fn Advice.outcome(self) -> read Trial {
@@ -114,10 +120,14 @@ fn Advice.allows(self, step: Step) -> Bool {
 }
 
 // The changes to try next.
-fn Advice.singles(self) -> List<Change> { @limits.narrow(change.of_one_file(@outcome().plan)) }
+fn Advice.singles(self) -> List<Change> {
+  plan = @outcome().plan
+  @limits.narrow(plan, change.of_one_file(plan))
+}
 
 fn Advice.groups(self, page: Page) -> List<Change> {
-  @limits.narrow(change.of_groups(page, @outcome().plan))
+  plan = @outcome().plan
+  @limits.narrow(plan, change.of_groups(page, plan))
 }
 
 fn Advice.add(edit self, take step: Step) {
@@ -295,7 +305,7 @@ pub fn Study.advise(self, plan: Plan) -> Advice {
   }
 
   loader = Loader(@page, @visitors)
-  var advice = Advice(loader, plan, @min_gain)
+  var advice = Advice(loader, plan, @min_gain, @max_early)
   while advice.shortcut(loader) is some(proposed) {
     step = advice.checked_step(loader, proposed) else break
     advice.add(step)

@@ -1,6 +1,6 @@
 import random
 import ./change { Hint }
-import ./page { File }
+import ./page { File, Freedom, early_count }
 import ./plain
 import ./samples { page_of, steady }
 import ./timeline { usable_at }
@@ -64,13 +64,26 @@ fn any_study(seed: Int, most_visitors: Int = 32) -> (Study, Plan) {
   (size, count) = (rng.between(2, 7), rng.between(1, most_visitors))
   (page, plan) = samples.any_kind_of_page(edit rng, size)
   visitors = samples.any_visitors(edit rng, count)
-  (Study { page: samples.maybe_restricted(edit rng, page), visitors, min_gain: 1 }, plan)
+  restricted = samples.maybe_restricted(edit rng, page)
+  (Study { page: restricted, visitors, min_gain: 1, max_early: any_limit(edit rng, plan) }, plan)
 }
 
-test "no step changes what may_change forbids" (seed: Int) {
+// Half are none, and the rest are near today's count.
+fn any_limit(edit rng: random.Rng, plan: Plan) -> Count? {
+  if rng.chance(0.5) { none } else { max(early_count(plan) + rng.between(-1, 2), 0) }
+}
+
+test "no step changes what may_change forbids, or adds an early fetch beyond the limit" (
+  seed: Int,
+) {
   (study, today) = any_study(seed)
+  var before = copy today
   for step in study.advise(today).steps {
     for id, fetch in step.trial.plan {
+      if fetch.is_early and not before[id].is_early and study.max_early is some(most) {
+        expect early_count(step.trial.plan) <= most
+      }
+
       match study.page.files[id].may_change {
         :both => {}
         :priority => expect fetch.is_early == today[id].is_early
@@ -80,6 +93,7 @@ test "no step changes what may_change forbids" (seed: Int) {
     }
 
     expect step.trial.plan[0] == today[0]
+    before = step.trial.plan
   }
 }
 
@@ -127,7 +141,7 @@ test "its first step is the same for many visitors too" (seed: Int) {
 
   // `advise` would make up for some slips, so the shortcuts are also asked directly.
   loader = Loader(study.page, study.visitors)
-  expect Advice(loader, plan, study.min_gain).shortcut(loader) == expected.first()
+  expect Advice(loader, plan, study.min_gain, study.max_early).shortcut(loader) == expected.first()
 }
 
 test "the shortcuts lose nothing on longer pages, or for numbers of any magnitude" (seed: Int) {
@@ -146,7 +160,7 @@ test "if the shortcuts name a change that isn't allowed, the best one is taken i
   harmful = Change { files: [2], hint: Hint { priority: :high } }
   useless = Change { files: [2], hint: Hint { priority: :low } }
   loader = Loader(study.page, study.visitors)
-  var advice = Advice(loader, plan, study.min_gain)
+  var advice = Advice(loader, plan, study.min_gain, study.max_early)
   step = advice.checked_step(loader, advice.step(loader, each(harmful, useless)))
   expect step == study.plain_steps(plan, 1).first()
   expect (step is none) == (study.min_gain == 1000)
@@ -155,10 +169,11 @@ test "if the shortcuts name a change that isn't allowed, the best one is taken i
 
 test "a step that gains is turned down if it breaks the limits" {
   (page, plan) = page_of([index, "a,script,500,7,index,yes,,"])
-  fixed = Page { files: [page.files[0], File { ..page.files[1], may_change: :priority }] }
+  (may_change, max_early) = each((Freedom.priority, Count(1)), (Freedom.both, Count(0)))
+  fixed = Page { files: [page.files[0], File { ..page.files[1], may_change }] }
   visitors = [steady]
   loader = Loader(fixed, visitors)
-  var advice = Advice(loader, plan, 1)
+  var advice = Advice(loader, plan, 1, max_early)
   step = advice.step(loader, Change { files: [1], hint: Hint { is_early: true } })
   expect advice.gain(step) == 15
   expect advice.checked_step(loader, step) is none
@@ -168,7 +183,7 @@ test "a step that gains is turned down if it breaks the limits" {
 // nor its rule for a step, nor how it applies the limits.
 fn Study.plain_steps(self, plan: Plan, most_steps: Int) -> List<Step> {
   today = Trial { plan, times: lanes.usable_times(@page, plan, @visitors) }
-  var advice = Advice { min_gain: @min_gain, limits: Limits(@page), today, steps: [] }
+  var advice = Advice { min_gain: @min_gain, limits: Limits(@page, @max_early), today, steps: [] }
   while advice.steps.size < most_steps and @plain_next(advice) is some(step) {
     advice.steps.push(step)
   }
@@ -197,8 +212,9 @@ fn Study.plain_next(self, advice: Advice) -> Step? {
 // Of changes that gain the same, the one that does most for those who are slow now wins.
 fn Study.plain_best(self, advice: Advice, changes: [Change], least_gain: Int) -> Step? {
   slow_visits = slowest.tenth(advice.outcome().times)
-  steps =
-    changes.filter_map(change => @within_limits(change)).map(change => @plain_step(advice, change))
+  steps = changes
+    .filter_map(change => @within_limits(advice.outcome().plan, change))
+    .map(change => @plain_step(advice, change))
   allowed =
     steps.filter(step => advice.plain_gain(step) >= least_gain and advice.is_harmless(step.trial))
   allowed.min_by(
@@ -206,7 +222,7 @@ fn Study.plain_best(self, advice: Advice, changes: [Change], least_gain: Int) ->
   )
 }
 
-fn Study.within_limits(self, change: Change) -> Change? {
+fn Study.within_limits(self, plan: Plan, change: Change) -> Change? {
   files = change.files.filter(id => match @page.files[id].may_change {
     :both => true
     :priority => change.hint.is_early is none
@@ -214,7 +230,11 @@ fn Study.within_limits(self, change: Change) -> Change? {
     :nothing => false
   })
 
-  if files.is_empty() { none } else { Change { ..change, files } }
+  narrowed = Change { ..change, files }
+  after = narrowed.applied_to(copy plan)
+  makes_any_early = files.any(id => after[id].is_early and not plan[id].is_early)
+  if makes_any_early and @max_early is some(most) and early_count(after) > most { return none }
+  if files.is_empty() { none } else { narrowed }
 }
 
 fn Study.plain_step(self, advice: Advice, change: Change) -> Step {
