@@ -4,24 +4,30 @@ import ./page { Fetch, FileId, Page, Plan, Priority }
 // A field that is none leaves that part of a fetch as it is.
 pub data Hint { is_early: Bool? = none, priority: Priority? = none }
 
-pub data Change { files: List<FileId>, hint: Hint }
+pub data Change {
+  files: List<FileId>,
+  hint: Hint,
+  in_place_of: FileId? = none,  // In a swap, the file that stops being early.
+}
 
 fn Hint.applied_to(self, fetch: Fetch) -> Fetch {
   Fetch { priority: @priority else fetch.priority, is_early: @is_early else fetch.is_early }
 }
 
-// Says that the change's files get what its hint names, and that nothing else differs.
+// Says that the change's files get what its hint names, that a swap's other file stops being early,
+// and that nothing else differs.
 pub spec fn Change.turns(self, before: Plan, after: Plan) -> Bool {
   before.size == after.size and every id in 0..after.size {
     hint = if @files.has(id) { @hint } else { Hint {} }
     after[id].priority == (hint.priority else before[id].priority)
-      and after[id].is_early == (hint.is_early else before[id].is_early)
+      and after[id].is_early == (hint.is_early else (before[id].is_early and @in_place_of != id))
   }
 }
 
 pub fn Change.applied_to(self, take plan: Plan) -> Plan {
   claim @turns(old plan, result)
 
+  if @in_place_of is some(id) { plan[id].is_early = false }
   for id in @files { plan[id] = @hint.applied_to(plan[id]) }
   plan
 }
@@ -53,6 +59,7 @@ spec fn Change.is_difference(self, before: Plan, after: Plan) -> Bool {
   [id] = @files else return false
   (some(was), some(now)) = (before.get(id), after.get(id)) else return false
   was != now
+    and @in_place_of is none
     and @hint.applied_to(was) == now
     and @hint.is_early != was.is_early
     and @hint.priority != was.priority
@@ -63,6 +70,13 @@ pub fn of_one_file(plan: Plan) -> List<Change> {
   var changes = List<Change>()
   for id in 1..plan.size { changes.append(of_files(plan, [id])) }
   changes
+}
+
+// Pairs each of these changes that only stops an early fetch with each that starts one.
+pub fn swaps_among(singles: [Change]) -> List<Change> {
+  stopped = singles.filter(change => change.hint == Hint { is_early: false })
+  started = singles.filter(change => change.hint.is_early == true)
+  stopped.flat_map(stop => started.map(start => Change { ..start, in_place_of: stop.files[0] }))
 }
 
 // When the page waits for several files at once, speeding up just one gains nothing. So these

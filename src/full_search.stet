@@ -17,7 +17,10 @@ fn Advice.next_step(self, loader: Loader) -> Step? {
   claim if result is some(step) { @may_follow(loader, step) }
 
   single = @best_step(loader, @singles())
-  group = @best_step(loader, @groups(loader.page)) else return single
+  group = @best_step(loader, @groups(loader.page)) else {
+    return single else @best_step(loader, @swaps())
+  }
+
   if single is some(step) and @gain(group) < group_premium * @gain(step) { return step }
   @trimmed(loader, group)
 }

@@ -68,6 +68,14 @@ pub fn Limits.narrow(self, plan: Plan, take changes: List<Change>) -> List<Chang
   changes
 }
 
+// Returns every swap that's allowed, by the stopped file's row and then the other's. There are none
+// unless the plan is just at the limit.
+pub fn Limits.swaps(self, plan: Plan) -> List<Change> {
+  if @max_early != early_count(plan) { return [] }
+  singles = change.of_one_file(plan).filter(one => may_take(@may_change[one.files[0]], one.hint))
+  change.swaps_among(singles)
+}
+
 fn may_take(freedom: Freedom, hint: Hint) -> Bool {
   (hint.priority is none or freedom.of_priority) and (hint.is_early is none or freedom.of_timing)
 }

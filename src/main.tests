@@ -299,3 +299,26 @@ test "--max-early takes any whole number from 0" with scenarios {
     expect result.exit_code == 2 and result.stdout == "" and result.stderr.contains("--max-early")
   })
 }
+
+test "at --max-early, swaps one early fetch for another" with scenarios {
+  with_page(shop, () => {
+    result = run_command("page.csv {ten_visitors} --max-early 1 --check")
+    expect result.exit_code == 0 and result.stderr == ""
+    expect advice_in(result.stdout) == """
+                      2,490           243  as it is today
+           1          2,000   490     219  app.js: fetch early, high priority
+           2          1,892   108     218  ads.js: low priority
+           3          1,836    56     216  site.css: low priority
+           4          1,823    13     216  list.json: high priority
+           5          1,594   229     198  app.js: stop fetching early; hero.jpg: fetch early
+
+      What to ship
+        site.css: low priority
+        app.js: high priority
+        list.json: high priority
+        hero.jpg: fetch early
+        ads.js: low priority
+        Early fetches: 0 today, 1 after.
+      """
+  })
+}

@@ -166,7 +166,9 @@ fn describe_change(page: Page, change: Change) -> Text {
   }
 
   if change.hint.priority is some(priority) { parts.push("{priority} priority") }
-  "{names(page, change.files)}: {parts.join(", ")}"
+  text = "{names(page, change.files)}: {parts.join(", ")}"
+  stopped = change.in_place_of else return text
+  "{page.files[stopped].name}: stop fetching early; {text}"
 }
 
 fn names(page: Page, files: [FileId]) -> Text { files.map(id => page.files[id].name).join(", ") }

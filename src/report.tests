@@ -2,6 +2,7 @@ import random
 import sim
 import tasks
 import ./change { Hint }
+import ./limits { Count }
 import ./page { Fetch, Plan, Priority }
 import ./plain
 import ./samples { page_of, steady }
@@ -27,6 +28,13 @@ test "describes a change to several files" {
     page_of(["index,document,1,1,,yes,,", "a,font,1,1,index,no,,", "b,font,1,1,index,no,,"])
   change = Change { files: [1, 2], hint: Hint { is_early: false, priority: :low } }
   expect describe_change(page, change) == "a, b: stop fetching early, low priority"
+}
+
+test "describes a swap" {
+  (page, _) =
+    page_of(["index,document,1,1,,yes,,", "a,font,1,1,index,no,,", "b,font,1,1,index,no,,yes"])
+  change = Change { files: [1], hint: Hint { is_early: true, priority: :high }, in_place_of: 2 }
+  expect describe_change(page, change) == "b: stop fetching early; a: fetch early, high priority"
 }
 
 test "names up to three rivals in full" {
@@ -83,7 +91,8 @@ test "making each change as it's printed gives the times that are printed beside
   var rng = random.new(seed)
   (size, count) = (rng.between(2, 7), rng.between(1, 25))
   (page, today) = samples.any_kind_of_page(edit rng, size)
-  study = Study { page, visitors: samples.any_visitors(edit rng, count), min_gain: 1 }
+  max_early = each(none, Count(early_count(today)))
+  study = Study { page, visitors: samples.any_visitors(edit rng, count), min_gain: 1, max_early }
   advice = study.advise(today)
   lines = changes(study, advice).lines()
   if advice.steps.is_empty() { return }
@@ -94,7 +103,7 @@ test "making each change as it's printed gives the times that are printed beside
   for index, line in lines[3..] {
     [step, average, gain, median, ..] =
       line.replace(",", "").words().map(word => word.to_int()) else panic("a row has five cells")
-    follow(line, page, edit plan)
+    for part in line.split(';') { follow(part, page, edit plan) }
     (after, middle) = plain_figures(study, plan)
     expect step == index + 1 and average == after and gain == before - after and median == middle
     expect after < before
@@ -106,7 +115,8 @@ test "making what's listed to ship gives the plan whose times are reported as ch
   var rng = random.new(seed)
   (size, count) = (rng.between(2, 7), rng.between(1, 25))
   (page, today) = samples.any_kind_of_page(edit rng, size)
-  study = Study { page, visitors: samples.any_visitors(edit rng, count), min_gain: 1 }
+  max_early = each(none, Count(early_count(today)))
+  study = Study { page, visitors: samples.any_visitors(edit rng, count), min_gain: 1, max_early }
   advice = study.advise(today)
   sections = of(study, advice).split_text("\n\n").filter(part => part.starts_with("What to ship"))
   expect sections.size == min(advice.steps.size, 1)

@@ -130,6 +130,8 @@ fn Advice.groups(self, page: Page) -> List<Change> {
   @limits.narrow(plan, change.of_groups(page, plan))
 }
 
+fn Advice.swaps(self) -> List<Change> { @limits.swaps(@outcome().plan) }
+
 fn Advice.add(edit self, take step: Step) {
   proved require @is_worth_taking(step) and step.change.turns(@outcome().plan, step.trial.plan)
   claim @steps == old @steps + [old step]
@@ -204,7 +206,7 @@ fn Search.trimmed(self, take proposal: Proposal) -> Proposal {
   proposal
 }
 
-// The best change so far for one step. Changes are numbered, with those to one file first.
+// The best change so far for one step. Changes are numbered, with those to groups last.
 type Contest { first_group: Size, leader: (Merit, Proposal)? = none }
 
 // The greatest wins. Of two that gain the same, that's the one that does more for those who are
@@ -254,14 +256,26 @@ fn Search.judge(self, edit contest: Contest, screen: Screen, take prospects: Lis
   }
 }
 
-// Returns the harmless change that gains most, if any gains enough.
+// Swaps are only tried when no other step is left.
 fn Search.next(self) -> Proposal? {
   claim if result is some(proposal) { @is_honest(proposal) }
 
-  var changes = @advice.singles()
-  var contest = Contest { first_group: changes.size }
-  changes.append(@advice.groups(@loader.page))
   screen = Screen(@loader, @current.plan, @advice.outcome().times, @advice.today.times)
+  @best(screen, @advice.singles(), @advice.groups(@loader.page))
+    else @best(screen, @advice.swaps(), [])
+}
+
+// Returns the harmless change that gains most, if any gains enough.
+fn Search.best(
+  self,
+  screen: Screen,
+  take changes: List<Change>,
+  take groups: List<Change>,
+) -> Proposal? {
+  claim if result is some(proposal) { @is_honest(proposal) }
+
+  var contest = Contest { first_group: changes.size }
+  changes.append(groups)
 
   // The most promising go first, so that the rest have a high mark to beat.
   var prospects = screen.begin(changes)

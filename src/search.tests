@@ -1,6 +1,6 @@
 import random
 import ./change { Hint }
-import ./page { File, Freedom, early_count }
+import ./page { File, Freedom, Priority, early_count }
 import ./plain
 import ./samples { page_of, steady }
 import ./timeline { usable_at }
@@ -55,6 +55,38 @@ test "a change that helps one slow visitor a lot and hurts another a little is t
   expect advice.today.times[18..] == [3002, 2155]
   expect study.plain_times(early.applied_to(plan))[18..] == [2151, 2255]
   expect advice.steps.is_empty()
+}
+
+// Two files are early for nothing, and two others would gain the same by being early. Returns each
+// step's stopped file, if it's a swap, and its other files.
+fn swaps_for(max_early: Count, fixed: [Size] = []) -> List<(Size?, List<Size>)> {
+  (page, plan) = page_of([
+    "index,document,1000,50,,yes,,",
+    "a,script,100,9,index,yes,,",
+    "idle-1,image,0,0,index,no,,yes",
+    "b,script,100,9,index,yes,,",
+    "idle-2,image,0,0,index,no,,yes",
+  ])
+  var files = copy page.files
+  for id in fixed { files[id].may_change = :priority }
+  study = Study { page: Page { files }, visitors: [steady], min_gain: 1, max_early }
+  study.advise(plan).steps.map(step => (step.change.in_place_of, step.change.files))
+}
+
+test "swaps that tie go by the stopped file's row, and then the other's" {
+  expect swaps_for(2) == [(2, [1]), (4, [3])]
+}
+
+test "a swap moves only files that may start or stop being early" {
+  expect swaps_for(2, fixed: [2]) == [(4, [1])]
+  expect swaps_for(2, fixed: [1]) == [(2, [3])]
+  expect swaps_for(2, fixed: [2, 4]) == []
+}
+
+test "swaps are only tried at the limit, once no other step is left" {
+  expect swaps_for(1) == []
+  expect swaps_for(3) == [(none, [1]), (2, [3])]
+  expect swaps_for(5).all(((stopped, _)) => stopped is none)
 }
 
 test "a page of one file has nothing to change" { expect changes_for([index], [steady]) == [] }
@@ -134,6 +166,24 @@ test "the search finds the same steps as trying each change on every visitor" (s
   expect study.shortcuts_lose_nothing(plan)
 }
 
+test "it finds the same swaps too" (seed: Int) {
+  // Each page starts at its limit, so that about one in six gets a swap.
+  var rng = random.new(seed)
+  (size, count) = (rng.between(4, 8), rng.between(1, 24))
+  page = samples.any_kind_of_page(edit rng, size).0
+  plan = samples.any_plan(edit rng, size, 0.4)
+  study = Study {
+    page: samples.maybe_restricted(edit rng, page),
+    visitors: samples.any_visitors(edit rng, count),
+    min_gain: 1,
+    max_early: early_count(plan),
+  }
+
+  advice = study.advise(plan)
+  expect advice.steps == study.plain_steps(plan, Int.max_value()) and not advice.has_slipped
+  expect study.shortcuts_lose_nothing(plan)
+}
+
 test "its first step is the same for many visitors too" (seed: Int) {
   (study, plan) = any_study(seed, most_visitors: 320)
   expected = study.plain_steps(plan, 1)
@@ -196,7 +246,10 @@ fn Study.plain_next(self, advice: Advice) -> Step? {
   least_gain = @min_gain * @visitors.size.ceil_div(10)
   single = @plain_best(advice, change.of_one_file(plan), least_gain)
   group_gain = single.map(step => 4 * advice.plain_gain(step)) else least_gain
-  var group = @plain_best(advice, change.of_groups(@page, plan), group_gain) else return single
+  var group = @plain_best(advice, change.of_groups(@page, plan), group_gain) else {
+    return single else @plain_best(advice, @plain_swaps(plan), least_gain)
+  }
+
   for left_out in copy group.change.files {
     files = group.change.files.filter(id => id != left_out)
     smaller = @plain_step(advice, Change { ..group.change, files })
@@ -220,6 +273,27 @@ fn Study.plain_best(self, advice: Advice, changes: [Change], least_gain: Int) ->
   allowed.min_by(
     step => (-advice.plain_gain(step), slow_visits.sum(visit => step.trial.times[visit]))
   )
+}
+
+fn Study.plain_swaps(self, plan: Plan) -> List<Change> {
+  var swaps = List<Change>()
+  if @max_early != early_count(plan) { return swaps }
+  for stopped in 1..plan.size {
+    if not plan[stopped].is_early or @page.files[stopped].may_change is :priority | :nothing {
+      continue
+    }
+
+    for id in 1..plan.size {
+      if plan[id].is_early { continue }
+      swaps.push(Change { files: [id], hint: Hint { is_early: true }, in_place_of: stopped })
+      for priority in Priority.all.filter(other => other != plan[id].priority) {
+        hint = Hint { is_early: true, priority }
+        swaps.push(Change { files: [id], hint, in_place_of: stopped })
+      }
+    }
+  }
+
+  swaps
 }
 
 fn Study.within_limits(self, plan: Plan, change: Change) -> Change? {

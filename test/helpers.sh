@@ -45,6 +45,13 @@ make_marketplace() {
     }' > page.csv
 }
 
+# Limits what may change about three of every eight files.
+restrict_page() {
+  awk 'BEGIN { split("priority early nothing", words, " ") }
+    { print $0 "," (NR == 1 ? "may_change" : words[NR % 8]) }' page.csv > restricted.csv
+  mv restricted.csv page.csv
+}
+
 check() {
   "$PROGRAM" page.csv --check "$@" > out
   grep -q 'matches the plain version tick for tick' out
