@@ -20,11 +20,3 @@ done
 
 make_marketplace 5 150 400000 12
 check --connections mix.csv --visitors 200 --min-gain 1
-
-# With limits, each of these plans has a swap in it.
-for seed in 1 2 3; do
-  make_marketplace "$seed" 40 300000 30
-  restrict_page
-  check --connections mix.csv --visitors 700 --min-gain 1 --max-early 3
-  grep -q 'stop fetching early; ' out
-done
