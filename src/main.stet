@@ -8,6 +8,7 @@ import ./audience
 import ./audit
 import ./lanes
 import ./limits
+import ./page { Page, Plan }
 import ./page_csv
 import ./report
 import ./search { Advice, Study }
@@ -23,6 +24,7 @@ data Options {
   // the least that a change has to take off the slowest tenth's average
   min_gain: PositiveAmount = 10,
   max_early: limits.Count?,  // the most early fetches to go up to, counting today's
+  save: cli.File?,  // also write the page as it stands after the last step
   check: Bool,  // also repeat the search and its visits with no shortcuts, which is slow
 }
 
@@ -53,11 +55,30 @@ fn check(study: Study, advice: Advice) {
   }
 }
 
+// Returns what went wrong, if anything. Then whatever was there is intact.
+fn save(file: cli.File, page: Page, plan: Plan) -> Text? {
+  text = page_csv.format(page, plan)
+  io.save_or_print(file.path(), add => add(text)) catch e {
+    return "the page wasn't saved: {e.unquoted()}"
+  }
+
+  none
+}
+
 fn run(options: Options) {
   // With --check, a report is only made of advice that has passed it.
   claim before report.of(its_study, its_advice) {
     if options.check { check(its_study, its_advice) returned _ }
   }
+
+  // Nothing is saved until there's a report, and then it's the plan that the report calls changed.
+  claim before save(_, its_page, its_plan) {
+    any report.of(its_study, its_advice) returned _ {
+      its_page == its_study.page and its_plan == its_advice.outcome().plan
+    }
+  }
+
+  claim never uses files except [io.read_text, save]
 
   (page, plan) = parse_file(options.page, page_csv.parse)
   connections = match options.connections {
@@ -85,6 +106,16 @@ fn run(options: Options) {
     output.add(
       "\nEvery visit matches the plain version tick for tick, today and after each step.\n"
     )
+  }
+
+  // The page is saved first, since a closed pipe ends the program.
+  if options.save is some(file) and save(file, study.page, advice.outcome().plan) is some(problem) {
+    // Unlike `with_stdout`, this leaves us to report the problem even if the pipe is closed.
+    io.write_stdout(output) catch e {
+      fail Failure.lost_output("{problem}, and the output is incomplete: {e.text()}")
+    }
+
+    fail Failure.lost_output(problem)
   }
 
   io.with_stdout(print => print(output)) catch e {

@@ -1,5 +1,5 @@
 // These tests run the real main on a simulated machine.
-import server/scenarios { CommandResult, run_command, write_file }
+import server/scenarios { CommandResult, read_file, run_command, write_file }
 
 const page_header = "file,kind,bytes,cost_ms,revealed_by,needed\n"
 const small_page = page_header + "index,document,1000,5,,yes\napp.js,script,500,7,index,yes\n"
@@ -321,4 +321,63 @@ test "at --max-early, swaps one early fetch for another" with scenarios {
         Early fetches: 0 today, 1 after.
       """
   })
+}
+
+const shipped_shop = """
+  {long_header},may_change
+  index.html,document,10000,5,,yes,high,no,both
+  site.css,style,17000,5,index.html,yes,low,no,both
+  app.js,script,42000,60,index.html,yes,high,no,both
+  list.json,data,7000,10,app.js,yes,high,no,both
+  hero.jpg,image,19000,5,list.json,yes,low,yes,both
+  ads.js,script,53000,50,index.html,no,low,no,both
+
+  """
+
+test "the saved page's times today are the report's changed ones" with scenarios {
+  with_page(shop, () => {
+    (path, options) = (each("new.csv", "page.csv"), "{ten_visitors} --max-early 1")
+    first = run_command("page.csv {options} --check")
+    expect run_command("page.csv {options} --check --save {path}") == first
+    expect first.stdout.contains("changed      198  198     198  198  198  1,594    1,594\n")
+    expect read_file(path) == shipped_shop
+
+    // With no step left, it's saved as it is today.
+    second = run_command("{path} {options} --save again.csv").stdout
+    expect second.contains("today      198  198     198  198  198  1,594    1,594\n")
+    expect second.contains("No change is recommended.")
+    expect read_file("again.csv") == shipped_shop
+  })
+}
+
+test "bad input saves nothing" with scenarios {
+  with_tool(() => {
+    input = each("orphan", "page --connections moon", "page --max-early -1")
+    expect run_command("{input} --save new").exit_code == 2 and read_file("new") is none
+    expect run_command("{input} --save page").exit_code == 2 and read_file("page") == small_page
+  })
+}
+
+test "a failed save names its path, after the whole report" with scenarios {
+  with_page(tiles, () => {
+    command = "page.csv {ten_visitors} --max-early 4"
+    expect run_command("{command} --save missing/new.csv") == CommandResult {
+      exit_code: 3,
+      stdout: run_command(command).stdout,
+      stderr: "slowload: the page wasn't saved: missing/new.csv: no such file or folder\n",
+    }
+  })
+}
+
+test "a full disk leaves the page intact" with scenarios {
+  with_page(shop, () => {
+    scenarios.set_disk_fault(:full)
+    result = run_command("page.csv {ten_visitors} --save page.csv")
+    expect result.exit_code == 3 and result.stderr.contains("page.csv")
+    expect result.stdout.contains("What to ship") and read_file("page.csv") == shop
+  })
+}
+
+test "a crash or a failing disk leaves the old page or the new one" with scenarios {
+  with_tool(() => scenarios.check_all_or_nothing("page --connections mix --visitors 2 --save page"))
 }

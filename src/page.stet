@@ -29,7 +29,8 @@ pub data File {
   bytes: Amount,
   cost: Amount,  // Ticks of processing on the office machine.
   revealed_by: FileId?,
-  is_needed: Bool,  // The page is usable once all such files are processed.
+  is_needed: Bool,         // The page is usable once all such files are processed.
+  is_marked_needed: Bool,  // What its row says. A file that leads to a needed one is needed anyway.
   may_change: Freedom = :both,
 }
 

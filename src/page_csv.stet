@@ -1,10 +1,14 @@
-// Reads the list of a page's files.
+// Reads and writes the list of a page's files.
 import csv
 import ./page { Fetch, File, FileId, Freedom, Kind, Page, Plan, Priority }
 import ./sheet { Mistake }
 import ./units { Amount, max_amount }
 
 type Answer = yes | no
+
+fn Answer.of(is_yes: Bool) -> Answer {
+  if is_yes { :yes } else { :no }
+}
 
 data Row {
   file: Text,
@@ -66,10 +70,40 @@ pub fn parse(text: Str) -> (Page, Plan) {
       cost: row.cost_ms,
       revealed_by: row.revealed_by.map(name => ids[name]),
       is_needed: row.needed is :yes,
+      is_marked_needed: row.needed is :yes,
       may_change: row.may_change else :both,
     })
   }
 
   spread_need(edit files)
   (Page { files }, plan)
+}
+
+// Lists a page that `parse` returned, with this plan in place of today's.
+pub fn format(page: Page, plan: Plan) -> Text {
+  claim parse(result) == (page, plan)
+
+  var writer = csv.Writer.for_programs(',', line_ending: :lf)
+  writer.write_header<Row>()
+  for id, file in page.files {
+    writer.write_record(Row {
+      file: file.name,
+      kind: file.kind,
+      bytes: file.bytes,
+      cost_ms: file.cost,
+      revealed_by: file.revealed_by.map(parent => page.files[parent].name),
+      needed: Answer.of(file.is_marked_needed),
+      priority: plan[id].priority,
+      early: Answer.of(plan[id].is_early),
+      may_change: file.may_change,
+    }) catch _ {
+      panic("a row fits its own header")
+    }
+  }
+
+  // This may replace the only copy of the page, so it has to read back.
+  text = writer.take_text()
+  read_back = parse(text) catch _ { panic("the saved page is valid") }
+  if read_back != (page, plan) { panic("the saved page reads back unchanged") }
+  text
 }

@@ -15,6 +15,7 @@ test "reads each column" {
     cost: 30,
     revealed_by: 0,
     is_needed: false,
+    is_marked_needed: false,
   }
 
   expect plan == [Fetch {}, Fetch { priority: :high, is_early: true }]
@@ -87,4 +88,43 @@ test "refuses a wrong word, and lists the allowed ones" {
   expect complaint(top + "a,font,1,1,index,no,top,")
     == "line 3: priority: {one_of} (low, normal, high)"
   expect complaint(top + "a,font,1,1,index,no,,maybe") == "line 3: early: {one_of} (yes, no)"
+}
+
+const saved_header = "file,kind,bytes,cost_ms,revealed_by,needed,priority,early,may_change\n"
+
+test "writes every column, with defaults spelled out, no padding, and needed as it was typed" {
+  (page, _) = parse(
+    "needed, file,  kind,     bytes, cost_ms, revealed_by, may_change\r\n"
+      + "yes,    index, document, 100,   1,       ,            nothing\r\n"
+      + "no,     a,     script,   2000,  30,      index,\r\n"
+      + "yes,    b,     data,     0,     0,       a,           early\r\n"
+  )
+  expect page.files[1].is_needed
+  expect format(page, [Fetch {}, Fetch { priority: :low }, Fetch { is_early: true }])
+    == saved_header
+      + "index,document,100,1,,yes,normal,no,nothing\n"
+      + "a,script,2000,30,index,no,low,no,both\n"
+      + "b,data,0,0,a,yes,normal,yes,early\n"
+}
+
+// Says whether the name is accepted.
+fn expect_to_read_back(name: Str, fetch: Fetch) -> Bool {
+  cell = "\"{name.replace("\"", "\"\"")}\""
+  (page, today) = parse(header + "{cell},document,1,1,,yes,,\nchild,font,1,1,{cell},no,,") catch _ {
+    return false
+  }
+
+  plan: Plan = [today[0], fetch]
+  expect parse(format(page, plan)) == (page, plan)
+  true
+}
+
+test "an awkward name reads back unchanged" {
+  name =
+    each("a,b", "\"a\"", "\"", "=1+1", "'a", "007", "#a", "a b", "\u{a0}é\u{a0}", "none", "\\N")
+  expect expect_to_read_back(name, Fetch {})
+}
+
+test "so does any name that's accepted" (name: Text, fetch: Fetch) {
+  _ = expect_to_read_back(name, fetch)
 }

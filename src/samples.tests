@@ -34,7 +34,10 @@ pub fn any_page(edit rng: random.Rng, size: Size) -> (Page, Plan) {
       } else {
         true
       },
+      is_marked_needed: false,
     })
+
+    files[id].is_marked_needed = files[id].is_needed
   }
 
   (Page { files }, any_plan(edit rng, size, 0.25))

@@ -47,3 +47,26 @@ if [ -w /dev/full ]; then
   expect_exit 3 sh -c '"$PROGRAM" page.csv > /dev/full'
   expect_text err 'the output is incomplete'
 fi
+
+# A page can be saved over itself, and then has nothing left to change.
+cp page.csv saved.csv
+expect_exit 0 "$PROGRAM" saved.csv --save saved.csv
+diff first out
+expect_exit 0 "$PROGRAM" saved.csv
+expect_text out 'No change is recommended'
+
+mkdir folder
+for path in missing/new.csv folder page.csv/new.csv; do
+  expect_exit 3 "$PROGRAM" page.csv --save "$path"
+  expect_text err "$path"
+  diff first out
+done
+
+# Saving doesn't depend on the report's being read, and nor does saying that it failed.
+if [ -w /dev/full ]; then
+  expect_exit 3 sh -c '"$PROGRAM" page.csv --save new.csv > /dev/full'
+  diff saved.csv new.csv
+  expect_exit 3 sh -c '"$PROGRAM" page.csv --save missing/new.csv > /dev/full'
+  expect_text err missing/new.csv
+  expect_text err 'the output is incomplete'
+fi
