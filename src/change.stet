@@ -40,6 +40,8 @@ pub fn between(before: Plan, after: Plan) -> List<Change> {
     before[id] == after[id] or any change in result { change.files.has(id) }
   }
 
+  claim every i in 1..result.size { result[i - 1].files[0] < result[i].files[0] }
+
   var changes = List<Change>()
   for id, fetch in after {
     if fetch == before[id] { continue }

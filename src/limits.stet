@@ -34,6 +34,17 @@ spec fn Limits.keep_early_count(self, before: Plan, after: Plan) -> Bool {
     })
 }
 
+pub proof fn hold_over_two_steps(limits: Limits, first: Plan, second: Plan, third: Plan) {
+  require limits.are_kept(first, second), limits.are_kept(second, third)
+  claim limits.are_kept(first, third)
+}
+
+// A page that's within the limit stays within it, and one that's over it gets no further over.
+pub proof fn cap_early_fetches(limits: Limits, before: Plan, after: Plan, most: Count) {
+  require limits.are_kept(before, after), limits.max_early == most
+  claim early_count(after) <= max(most, early_count(before))
+}
+
 pub fn Limits.allow(self, before: Plan, after: Plan) -> Bool {
   require before.size == after.size == @may_change.size
   claim result == @are_kept(before, after)

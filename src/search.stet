@@ -59,6 +59,8 @@ pub type Advice {
   claim every i, step in @steps {
     @limits.are_kept(trial_before(@today, @steps, i).plan, step.trial.plan)
   }
+  // So does going straight from today to any step's plan, which is what gets shipped.
+  claim every step in @steps { @limits.are_kept(@today.plan, step.trial.plan) }
 
 spec fn trial_before(today: Trial, steps: [Step], i: Int) -> Trial {
   require 0 <= i <= steps.size
@@ -137,6 +139,10 @@ fn Advice.add(edit self, take step: Step) {
   claim @steps == old @steps + [old step]
 
   proof slowest.average_falls(@outcome().times, step.trial.times, @min_gain)
+  if not @steps.is_empty() {
+    proof limits.hold_over_two_steps(@limits, @today.plan, @outcome().plan, step.trial.plan)
+  }
+
   @steps.push(step)
 }
 
@@ -311,6 +317,10 @@ fn Advice.checked_step(edit self, loader: Loader, take step: Step) -> Step? {
 // This ends because each step lowers the slowest tenth's total time.
 pub fn Study.advise(self, plan: Plan) -> Advice {
   claim result.min_gain == @min_gain and result.today.plan == plan
+
+  // The limits that the steps keep to are the page's and the study's.
+  claim result.limits.max_early == @max_early
+  claim result.limits.may_change == @page.files.map(file => file.may_change)
 
   // Each time that a step was judged by is the loader's, for that visitor and that step's plan.
   claim Loader(@page, @visitors).gives_all(plan, result.today.times)
