@@ -4,7 +4,7 @@
 None.
 
 ## Decided
-The owner has accepted these five as built.
+The owner has accepted these five as built. Their figures are from before the example had a `may_change` column.
 - **What "worsens the slowest tenth" means.** It could be that tenth's average, its percentiles or each visit in it. A change is recommended only if it passes all three. Against the step before it, the average has to fall, and no percentile from the 90th up may rise. Against today, nobody who is in the slowest tenth, before or after, may lose a tick. A slow visitor may still give back part of an earlier step's gain, and that can be seconds: in one draw for the example, a step slowed 99 of the slowest 500, by up to 2.5 s. Forbidding that too left a 150-file page at 12.5 s, where it now reaches 9.2 s.
 - **Whose visits are protected.** Only those that were simulated. For a second draw from the same mix, each of the example's steps still lowered the slowest tenth's average, and none left a slow visitor behind today's time. But the two smallest steps raised a few of that tenth's times by rank. Steps aren't tried on a second draw.
 - **How much of "tick for tick" every run checks.** It checks the slowest tenth and the spread, today and after the last step, so a bug in the lanes could still give wrong advice without `--check`. Checking the slowest tenth after every step would make a run about 10% slower. Checking every visit after every step would close the gap, and take three times as long.
