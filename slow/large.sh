@@ -29,3 +29,13 @@ grep -q 'Recommended changes' out
 printf '%s\n' $header mobile,1,20000,200000,5,60,0.2,1 > mix.csv
 make_marketplace 1 300 5000000 12
 check --connections mix.csv --visitors 700 --min-gain 1
+
+# The same, at a limit of nine early fetches, so that every swap is tried too.
+awk -F, -v OFS=, 'NR % 33 == 0 { $8 = "yes" } { print }' page.csv > early.csv
+mv early.csv page.csv
+restrict_page
+check --connections mix.csv --visitors 700 --min-gain 1 --max-early 9 --save saved.csv
+grep -q 'stop fetching early; ' out
+changed=$(awk '$1 == "changed" { $1 = ""; print }' out)
+"$PROGRAM" saved.csv --connections mix.csv --visitors 700 > out
+test "$(awk '$1 == "today" { $1 = ""; print }' out)" = "$changed"
