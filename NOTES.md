@@ -1,7 +1,7 @@
 # Notes
 
 ## Open questions
-None.
+- **May `--trim` break rule 5 or 7?** The ticket judges a file by the average alone. But the list that remains can leave a slow visitor behind today's time, or go over `--max-early` if a "stop fetching early" is left out. Here the rules win. The ticket's list is used whenever it keeps them. If it doesn't, the pass is made again, and a file also stays if the list without it would break one. The report doesn't say why a file stayed.
 
 ## Decided
 The owner has accepted these five as built. Their figures are from before the example had a `may_change` column.
@@ -16,11 +16,12 @@ The owner has accepted these five as built. Their figures are from before the ex
 2. Each file delivers exactly its size in bytes.
 3. A visitor's downloads never get more than that visitor's bandwidth, and their scripts run one at a time.
 4. Times match the plain version tick for tick.
-5. A change that worsens the slowest tenth of visits is never recommended, swaps included.
+5. A change that worsens the slowest tenth of visits is never recommended, swaps included. Nor is a list that `--trim` has shortened, if it worsens that tenth against today.
 6. A chain of waits accounts for every tick of its visit, once.
 7. No step, list or saved page changes what `may_change` forbids, or adds an early fetch beyond `--max-early`.
 8. The list of what to ship and the saved page are exactly the plan whose times are reported as "changed".
 9. Bad input or a failed check saves nothing, and a failed save leaves what was at its path intact.
+10. With `--trim MS`, the slowest tenth's average under the "changed" plan is never more than MS above the last step's, before rounding.
 
 ## Other rules
 - Files that are ready for the main thread get it in the order they're listed, and none is interrupted. A file that costs 0 ms still waits its turn.
@@ -32,6 +33,7 @@ The owner has accepted these five as built. Their figures are from before the ex
 - Of the allowed changes to one file, each step takes the one that lowers the slowest tenth's average most. A change to several files is taken instead if it gains four times as much, or if no single file gains enough. The document's own fetch is never changed.
 - A change to several files that names both an early fetch and a priority leaves out a file that may take only one of them, even if it already has the other. `--max-early` is applied to the files that remain.
 - Of changes that gain the same, the one that does most for those who are slow now wins, and then the one to the earlier row. For swaps that's the stopped file's row, and then the other's. After that, keeping a priority beats changing it, and a lower one beats a higher.
+- A shorter list worsens the slowest tenth if anyone who is in that tenth, today or under the list, is slower than today, or if a percentile from the 90th up is above today's. It may gain nothing. Against the last step, only the average is limited.
 - Visits outside the slowest tenth may get slower.
 - A tenth is rounded up. Visits that tie with one in the slowest tenth are protected too.
 - A percentile is the least time that at least that share of visits are within. Averages are rounded down.
