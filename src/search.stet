@@ -1,5 +1,5 @@
 // Finds the changes that help the slowest tenth of visits most, one after another.
-part full_search
+part full_search, shorter_list
 
 import ./audience { Visitor }
 import ./change { Change }
@@ -23,6 +23,7 @@ pub data Study {
   visitors: List<Visitor>,
   min_gain: PositiveAmount,  // The ticks that a change has to take off the slowest tenth's average.
   max_early: Count? = none,
+  trim: Count? = none,  // The ticks of that average to give up, in all, for a shorter list.
 } where not visitors.is_empty()
 
 // A plan, and when the page is usable for each visitor under it.
@@ -36,6 +37,7 @@ pub type Advice {
   pub readonly limits: Limits,
   pub readonly today: Trial,
   pub readonly steps: List<Step>,
+  pub readonly shorter: Trial? = none,  // What remains of the last step's, if files were left out.
   // Whether the shortcuts named a step that isn't allowed, which only a bug can make them do.
   pub readonly has_slipped: Bool = false,
 }
@@ -89,6 +91,11 @@ fn Advice.new(loader: Loader, plan: Plan, min_gain: PositiveAmount, max_early: C
 
 pub fn Advice.outcome(self) -> read Trial {
   if @steps.last() is some(step) { step.trial } else { @today }
+}
+
+// What the report calls "changed".
+pub fn Advice.to_ship(self) -> read Trial {
+  if @shorter is some(trial) { trial } else { @outcome() }
 }
 
 // What a step has to take off the slowest tenth's total time.
@@ -335,5 +342,6 @@ pub fn Study.advise(self, plan: Plan) -> Advice {
     advice.add(step)
   }
 
+  if @trim is some(allowance) { advice.shorten(loader, allowance) }
   advice
 }

@@ -323,3 +323,60 @@ fn Advice.plain_gain(self, step: Step) -> Int {
 fn Advice.is_harmless(self, trial: Trial) -> Bool {
   is_spared(@today.times, trial.times) and slowest.keeps_ranks(@outcome().times, trial.times)
 }
+
+// Each page gets several steps, and the allowance ranges from none of their gain to all of it.
+fn any_trimmed_study(seed: Int) -> (Study, Plan) {
+  var rng = random.new(seed)
+  (size, count) = (rng.between(4, 9), rng.between(1, 32))
+  page = samples.any_kind_of_page(edit rng, size).0
+  plan = samples.any_plan(edit rng, size, 0.4)
+  study = Study {
+    page: samples.maybe_restricted(edit rng, page),
+    visitors: samples.any_visitors(edit rng, count),
+    min_gain: 1,
+    max_early: any_limit(edit rng, plan),
+    trim: samples.any_magnitude(edit rng, 64) - 1,
+  }
+
+  (study, plan)
+}
+
+test "trimming leaves out the same files as the plain version, and keeps the steps" (seed: Int) {
+  (study, today) = any_trimmed_study(seed)
+  (advice, untrimmed) = (study.advise(today), Study { ..study, trim: none }.advise(today))
+  expect advice.steps == untrimmed.steps and untrimmed.shorter is none
+
+  plan = study.plain_trim(today, advice.outcome().plan)
+  expect advice.to_ship() == Trial { plan, times: study.plain_times(plan) }
+  expect (advice.shorter is none) == (plan == advice.outcome().plan)
+}
+
+fn Study.plain_trim(self, today: Plan, last: Plan) -> Plan {
+  allowance = @trim else return last
+  most_total = @plain_total(last) + allowance * @visitors.size.ceil_div(10)
+  var left_out = List<Size>(), plan = copy last
+  for file in 0..last.size {
+    if last[file] == today[file] { continue }
+    without = List.filled_by(last.size, id => {
+      if id == file or left_out.has(id) { today[id] } else { last[id] }
+    })
+
+    if @plain_total(without) <= most_total {
+      left_out.push(file)
+      plan = without
+    }
+  }
+
+  plan
+}
+
+fn Study.plain_total(self, plan: Plan) -> Int {
+  @plain_times(plan).sorted().last_items(@visitors.size.ceil_div(10)).sum(time => Int(time))
+}
+
+test "a file is left out at a loss of just the allowance, whatever the least gain" {
+  (page, plan) = page_of([index, "a,script,500,7,index,yes,,"])
+  trim = each(0, 14, 15, Int.max_value())
+  advice = Study { page, visitors: [steady], min_gain: each(1, 15), trim }.advise(plan)
+  expect advice.to_ship() == if trim >= 15 { advice.today } else { advice.steps[0].trial }
+}
