@@ -24,11 +24,15 @@ data Options {
   // the least that a change has to take off the slowest tenth's average
   min_gain: PositiveAmount = 10,
   max_early: limits.Count?,  // the most early fetches to go up to, counting today's
-  save: cli.File?,  // also write the page as it stands after the last step
-  check: Bool,  // also repeat the search and its visits with no shortcuts, which is slow
+  // how much of the slowest tenth's average gain to give up, in all, for a shorter list to ship
+  trim: limits.Count?,
+  save: cli.File?,  // also write the page with the changes to ship
+  check: Bool,      // also repeat the search and its visits with no shortcuts, which is slow
 }
 
-Options is cli.Cli { page as "PAGE", min_gain as "--min-gain MS" }
+Options is cli.Cli {
+  page as "PAGE", min_gain as "--min-gain MS", trim as "--trim MS"
+}
 
 type Failure = mismatch(Text) | bad_input(Text) | lost_output(Text)
 
@@ -41,11 +45,13 @@ fn check(study: Study, advice: Advice) {
   claim if succeeds {
     audit.mismatches(study, advice.today) == 0
       and (every step in advice.steps { audit.mismatches(study, step.trial) == 0 })
+      and audit.mismatches(study, advice.to_ship()) == 0
       and study.shortcuts_lose_nothing(advice.today.plan)
   }
 
   count = audit.mismatches(study, advice.today)
     + advice.steps.sum(step => audit.mismatches(study, step.trial))
+    + (advice.shorter.map(trial => audit.mismatches(study, trial)) else 0)
   if count > 0 {
     fail Failure.mismatch("the plain version disagrees on {count} of the visits")
   }
@@ -74,7 +80,7 @@ fn run(options: Options) {
   // Nothing is saved until there's a report, and then it's the plan that the report calls changed.
   claim before save(_, its_page, its_plan) {
     any report.of(its_study, its_advice) returned _ {
-      its_page == its_study.page and its_plan == its_advice.outcome().plan
+      its_page == its_study.page and its_plan == its_advice.to_ship().plan
     }
   }
 
@@ -93,7 +99,14 @@ fn run(options: Options) {
     )
   }
 
-  study = Study { page, visitors, min_gain: options.min_gain, max_early: options.max_early }
+  study = Study {
+    page,
+    visitors,
+    min_gain: options.min_gain,
+    max_early: options.max_early,
+    trim: options.trim,
+  }
+
   advice = study.advise(plan)
   if advice.has_slipped {
     Log.line("slowload: warning: a bug in the search's shortcuts may have cost it a better step")
@@ -109,7 +122,7 @@ fn run(options: Options) {
   }
 
   // The page is saved first, since a closed pipe ends the program.
-  if options.save is some(file) and save(file, study.page, advice.outcome().plan) is some(problem) {
+  if options.save is some(file) and save(file, study.page, advice.to_ship().plan) is some(problem) {
     // Unlike `with_stdout`, this leaves us to report the problem even if the pipe is closed.
     io.write_stdout(output) catch e {
       fail Failure.lost_output("{problem}, and the output is incomplete: {e.text()}")

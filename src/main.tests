@@ -352,7 +352,7 @@ test "the saved page's times today are the report's changed ones" with scenarios
 
 test "bad input saves nothing" with scenarios {
   with_tool(() => {
-    input = each("orphan", "page --connections moon", "page --max-early -1")
+    input = each("orphan", "page --connections moon", "page --max-early -1", "page --trim -1")
     expect run_command("{input} --save new").exit_code == 2 and read_file("new") is none
     expect run_command("{input} --save page").exit_code == 2 and read_file("page") == small_page
   })
@@ -380,4 +380,24 @@ test "a full disk leaves the page intact" with scenarios {
 
 test "a crash or a failing disk leaves the old page or the new one" with scenarios {
   with_tool(() => scenarios.check_all_or_nothing("page --connections mix --visitors 2 --save page"))
+}
+
+test "--trim takes any whole number from 0" with scenarios {
+  with_page(shop, () => {
+    command = "page.csv {ten_visitors}"
+    expect advice_in(run_command("{command} --trim {Int.max_value()}").stdout).ends_with("""
+      What to ship
+        Early fetches: 0 today, 0 after.
+        Left out: app.js, list.json, hero.jpg, ads.js. The slowest tenth's average is 2,490.
+      """)
+    result = run_command("{command} --trim {each("-1", "1.5", "5ms", "few")}")
+    expect result.exit_code == 2 and result.stdout == "" and result.stderr.contains("--trim")
+  })
+}
+
+test "--trim changes nothing if there are no steps, or nothing is left out" with scenarios {
+  with_tool(() => {
+    command = "page --connections mix --visitors 10 --min-gain {each(10, 121)}"
+    expect run_command("{command} --trim 119") == run_command(command)
+  })
 }

@@ -15,6 +15,8 @@ import ./units { LoadTime, Tick }
 import ./waits { Cause, Wait }
 
 pub fn of(study: Study, advice: Advice) -> Text {
+  if advice.shorter is not none { confirm(study, advice.outcome()) }
+
   var sections: List<Text> = [
     heading(study),
     spread(study, advice),
@@ -24,10 +26,17 @@ pub fn of(study: Study, advice: Advice) -> Text {
   if not advice.steps.is_empty() { sections.push(what_to_ship(study.page, advice)) }
   sections.push(chains(study, advice.today, "today"))
   if not advice.steps.is_empty() {
-    sections.push(chains(study, advice.outcome(), "after the changes"))
+    sections.push(chains(study, advice.to_ship(), "after the changes"))
   }
 
   sections.join("\n")
+}
+
+// Puts a trial that isn't shown in full through the referee, as if it were. A shorter list is
+// measured against the last step, so that has to be right too.
+fn confirm(study: Study, trial: Trial) {
+  _ = column_times(study, trial)
+  _ = summarize_chains(study, trial, slowest.tenth(trial.times))
 }
 
 fn heading(study: Study) -> Text {
@@ -46,7 +55,7 @@ fn indented_table(rows: [List<Text>], alignments: [unicode.Align]) -> Text {
 
 fn labeled_trials(advice: Advice) -> List<(Text, Trial)> {
   var trials: List<(Text, Trial)> = [("today", advice.today)]
-  if not advice.steps.is_empty() { trials.push(("changed", advice.outcome())) }
+  if not advice.steps.is_empty() { trials.push(("changed", advice.to_ship())) }
   trials
 }
 
@@ -95,7 +104,7 @@ fn buckets_between(shortest: Tick, longest: Tick) -> List<(Tick, Tick)> {
 const longest_bar = 24
 
 fn histogram(advice: Advice) -> Text {
-  (today, changed) = (advice.today.times[..], advice.outcome().times[..])
+  (today, changed) = (advice.today.times[..], advice.to_ship().times[..])
   buckets = buckets_between(
     min(percentile(today, 0), percentile(changed, 0)),
     max(percentile(today, 100), percentile(changed, 100)),
@@ -153,10 +162,17 @@ fn changes(study: Study, advice: Advice) -> Text {
 }
 
 fn what_to_ship(page: Page, advice: Advice) -> Text {
-  (today, after) = (advice.today.plan, advice.outcome().plan)
+  (today, after) = (advice.today.plan, advice.to_ship().plan)
   lines = change.between(today, after).map(change => "  {describe_change(page, change)}\n")
   counts = "{early_count(today).with_commas()} today, {early_count(after).with_commas()} after"
-  "What to ship\n{lines.join("")}  Early fetches: {counts}.\n"
+  "What to ship\n{lines.join("")}  Early fetches: {counts}.\n{left_out(page, advice)}"
+}
+
+fn left_out(page: Page, advice: Advice) -> Text {
+  shorter = advice.shorter else return ""
+  files = change.between(shorter.plan, advice.outcome().plan).flat_map(change => change.files)
+  average = slowest.average(shorter.times).with_commas()
+  "  Left out: {names(page, files)}. The slowest tenth's average is {average}.\n"
 }
 
 fn describe_change(page: Page, change: Change) -> Text {

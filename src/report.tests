@@ -87,6 +87,17 @@ test "nor is there if a time in the spread isn't" {
   expect tasks.isolated(() => column_times(study, trial)) fails tasks.StopReport { .. }
 }
 
+test "a trial that isn't shown is refereed in its slowest tenth and its spread too" {
+  (page, plan) = page_of(["index,document,1000,5,,yes,,"])
+  study = Study { page, visitors: List.filled(200, steady), min_gain: 1 }
+  var trial = Trial { plan, times: List.filled(200, 25) }
+  confirm(study, trial)
+
+  trial.times[137] = each(24, 26)
+  sim.allow_panics(1)
+  expect tasks.isolated(() => confirm(study, trial)) fails tasks.StopReport { .. }
+}
+
 test "making each change as it's printed gives the times that are printed beside it" (seed: Int) {
   var rng = random.new(seed)
   (size, count) = (rng.between(2, 7), rng.between(1, 25))
@@ -115,14 +126,22 @@ test "making what's listed to ship gives the plan whose times are reported as ch
   var rng = random.new(seed)
   (size, count) = (rng.between(2, 7), rng.between(1, 25))
   (page, today) = samples.any_kind_of_page(edit rng, size)
-  max_early = each(none, Count(early_count(today)))
-  study = Study { page, visitors: samples.any_visitors(edit rng, count), min_gain: 1, max_early }
+  (max_early, trim) = (each(none, Count(early_count(today))), each(none, Count(rng.below(20))))
+  study = Study {
+    page,
+    visitors: samples.any_visitors(edit rng, count),
+    min_gain: 1,
+    max_early,
+    trim,
+  }
+
   advice = study.advise(today)
   sections = of(study, advice).split_text("\n\n").filter(part => part.starts_with("What to ship"))
   expect sections.size == min(advice.steps.size, 1)
   [section] = sections else return
 
-  lines = section.lines()
+  (list, left_out) = section.cut_text("\n  Left out: ")
+  lines = list.lines()
   var plan = copy today
   for line in lines[1..lines.size - 1] {
     before = copy plan
@@ -130,9 +149,21 @@ test "making what's listed to ship gives the plan whose times are reported as ch
     expect plan != before
   }
 
-  expect plan == advice.outcome().plan
+  expect plan == advice.to_ship().plan
   [was, now] = [today, plan].map(its => its.count(fetch => fetch.is_early)) else panic("two plans")
   expect lines.last() == "  Early fetches: {was} today, {now} after."
+
+  var gone = List<Text>()
+  for id, fetch in advice.outcome().plan {
+    if fetch != plan[id] { gone.push(page.files[id].name) }
+  }
+
+  expect gone.is_empty() == (left_out is none)
+  rest = left_out else return
+  (average, last_average) =
+    (plain_figures(study, plan).0, plain_figures(study, advice.outcome().plan).0)
+  expect rest == "{gone.join(", ")}. The slowest tenth's average is {average.with_commas()}."
+  expect trim is some(allowance) and average <= last_average + allowance
 }
 
 // Does what a line such as "f1, f2: fetch early, low priority" says.
@@ -159,9 +190,10 @@ test "the spread, the histogram and the average waits are the plain version's" (
   var rng = random.new(seed)
   (size, count) = (rng.between(2, 7), rng.between(1, 25))
   (page, today) = samples.any_kind_of_page(edit rng, size)
-  study = Study { page, visitors: samples.any_visitors(edit rng, count), min_gain: 1 }
+  trim = each(none, Count(10))
+  study = Study { page, visitors: samples.any_visitors(edit rng, count), min_gain: 1, trim }
   advice = study.advise(today)
-  plans: List<Plan> = if advice.steps.is_empty() { [today] } else { [today, advice.outcome().plan] }
+  plans: List<Plan> = if advice.steps.is_empty() { [today] } else { [today, advice.to_ship().plan] }
   text = of(study, advice)
 
   for index, plan in plans {
