@@ -63,6 +63,12 @@ pub type Advice {
   }
   // So does going straight from today to any step's plan, which is what gets shipped.
   claim every step in @steps { @limits.are_kept(@today.plan, step.trial.plan) }
+  // A shorter list is no worse than today for the slowest tenth, and keeps to the limits too.
+  claim if @shorter is some(trial) { is_fit_to_ship(@limits, @today, trial) }
+  // Each file is then fetched just as after the last step, or just as today.
+  claim if @shorter is some(trial) {
+    mixes(@today.plan, trial_before(@today, @steps, @steps.size).plan, trial.plan)
+  }
 
 spec fn trial_before(today: Trial, steps: [Step], i: Int) -> Trial {
   require 0 <= i <= steps.size
@@ -143,6 +149,7 @@ fn Advice.swaps(self) -> List<Change> { @limits.swaps(@outcome().plan) }
 
 fn Advice.add(edit self, take step: Step) {
   proved require @is_worth_taking(step) and step.change.turns(@outcome().plan, step.trial.plan)
+  proved require @shorter is none
   claim @steps == old @steps + [old step]
 
   proof slowest.average_falls(@outcome().times, step.trial.times, @min_gain)
@@ -333,6 +340,13 @@ pub fn Study.advise(self, plan: Plan) -> Advice {
   claim Loader(@page, @visitors).gives_all(plan, result.today.times)
   claim every step in result.steps {
     Loader(@page, @visitors).gives_all(step.trial.plan, step.trial.times)
+  }
+
+  // So is each time of the plan to ship, which gives up no more than it may.
+  claim Loader(@page, @visitors).gives_all(result.to_ship().plan, result.to_ship().times)
+  claim match @trim {
+    some(allowance) => result.is_affordable(result.to_ship(), allowance)
+    none => result.to_ship() == result.outcome()
   }
 
   loader = Loader(@page, @visitors)
