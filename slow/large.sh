@@ -39,3 +39,6 @@ grep -q 'stop fetching early; ' out
 changed=$(awk '$1 == "changed" { $1 = ""; print }' out)
 "$PROGRAM" saved.csv --connections mix.csv --visitors 700 > out
 test "$(awk '$1 == "today" { $1 = ""; print }' out)" = "$changed"
+
+# Its list, shortened.
+check_trim 5 --connections mix.csv --visitors 700 --min-gain 1 --max-early 9

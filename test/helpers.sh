@@ -57,4 +57,18 @@ check() {
   grep -q 'matches the plain version tick for tick' out
 }
 
+# check_trim MS OPTIONS...
+# Files have to be left out, at a cost of at most MS, and saved.csv has to be the plan that remains.
+check_trim() {
+  allowance=$1
+  shift
+  check --trim "$allowance" --save saved.csv "$@"
+  last=$(tr -d , < out | awk '/^What to ship/ { print average } NF { average = $2 }')
+  shorter=$(tr -d , < out | awk '$1 == "Left" { print $NF + 0 }')
+  test "$shorter" -le $((last + allowance))
+  changed=$(awk '$1 == "changed" { $1 = ""; print }' out)
+  "$PROGRAM" saved.csv "$@" > again
+  test "$(awk '$1 == "today" { $1 = ""; print }' again)" = "$changed"
+}
+
 header=name,share,min_kbps,max_kbps,min_rtt_ms,max_rtt_ms,min_slowdown,max_slowdown
