@@ -61,7 +61,7 @@ pub type Advice {
   claim every i, step in @steps {
     @limits.are_kept(trial_before(@today, @steps, i).plan, step.trial.plan)
   }
-  // So does going straight from today to any step's plan, which is what gets shipped.
+  // So does going straight from today to any step's plan.
   claim every step in @steps { @limits.are_kept(@today.plan, step.trial.plan) }
   // A shorter list is no worse than today for the slowest tenth, and keeps to the limits too.
   claim if @shorter is some(trial) { is_fit_to_ship(@limits, @today, trial) }

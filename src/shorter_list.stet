@@ -25,8 +25,8 @@ fn Advice.shorten(edit self, loader: Loader, allowance: Count) {
   claim @is_affordable(@to_ship(), allowance)
     and loader.gives_all(@to_ship().plan, @to_ship().times)
 
-  // Only the list that remains is recommended, so those on the way to it may break the rules. It's
-  // when that one does that each has to keep them.
+  // Only the list that remains is recommended, so those on the way to it may break the rules. If
+  // it breaks one too, a second pass holds every list to them.
   var trial = @leave_out_files(loader, allowance, is_cautious: false)
   if not @may_ship(trial) {
     trial = @leave_out_files(loader, allowance, is_cautious: true)
