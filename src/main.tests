@@ -617,3 +617,40 @@ test "an empty list is still reported as changed" with scenarios {
       """
   })
 }
+
+// As `with_page`, but the phone has half the bandwidth.
+fn with_slower_phone(page: Str, scene: fn()) {
+  with_page(page, () => {
+    write_file(
+      "mix.csv",
+      mix_header + "office,9,20000,20000,20,20,1,1\nphone,1,400,400,200,200,4,4\n",
+    )
+    scene()
+  })
+}
+
+const locked_rows = """
+  index.html,document,9000,10,,yes,nothing
+  app.js,script,20000,30,index.html,yes,nothing
+  hero.jpg,image,12000,8,app.js,yes,nothing
+
+  """
+
+test "a line break in a column's name is refused and shown, and nothing is saved" with scenarios {
+  (name, shown) = each(("may_change\n", `may_change\x0a`), ("\r\nearly", `\x0d\x0aearly`))
+  rows = if name.contains("early") { locked_rows.replace("nothing", "no") } else { locked_rows }
+  page = "{page_header.trim()},\"{name}\"\n{rows}"
+  with_page(page, () => {
+    expect run_command("page.csv {ten_visitors} --check --max-early 1 --save page.csv")
+      == refusal("page.csv: line 1: unknown column \"{shown}\"")
+    expect read_file("page.csv") == page
+  })
+}
+
+test "spaces and tabs around a column's name are padding" with scenarios {
+  with_slower_phone("{page_header.trim()},\" may_change\t\"\n{locked_rows}", () => {
+    output = run_command("page.csv {ten_visitors}").stdout
+    expect output.contains("today      125  125     125  125  125  1,612    1,612\n")
+    expect output.contains("No change is recommended.")
+  })
+}
