@@ -24,6 +24,7 @@ The owner has accepted these as built. Their figures are from before the example
 8. The list of what to ship and the saved page are exactly the plan whose times are reported as "changed".
 9. Bad input or a failed check saves nothing, and a failed save leaves what was at its path intact.
 10. With `--trim MS`, the slowest tenth's average under the "changed" plan is never more than MS above the last step's, before rounding.
+11. Every column of a file that's accepted is read and obeyed.
 
 ## Other rules
 - Files that are ready for the main thread get it in the order they're listed, and none is interrupted. A file that costs 0 ms still waits its turn.
@@ -31,7 +32,7 @@ The owner has accepted these as built. Their figures are from before the example
 - Bandwidth is dealt in rounds, each of which offers every active download as many bytes as its weight. Bits short of a round carry over to the next tick, unless the link goes idle.
 - A download takes at least one tick, even if it's empty. What it doesn't use of its last tick's share goes to nobody.
 - Each kind of connection gets its share of the visitors, rounded up or down. The seed decides which, with odds that match the fraction, and the visitors' values within its ranges. So a kind whose share is less than one visitor may get none.
-- An unknown column in either CSV file is refused. So is a wrong word in a column of fixed words, even in the document's `may_change`, and the refusal lists the allowed ones.
+- A wrong word in a column of fixed words is refused even in the document's `may_change`.
 - Of the allowed changes to one file, each step takes the one that lowers the slowest tenth's average most. A change to several files is taken instead if it gains four times as much, or if no single file gains enough. The document's own fetch is never changed.
 - A change to several files that names both an early fetch and a priority leaves out a file that may take only one of them, even if it already has the other. `--max-early` is applied to the files that remain.
 - Of changes that gain the same, the one that does most for those who are slow now wins, and then the one to the earlier row. For swaps that's the stopped file's row, and then the other's. After that, keeping a priority beats changing it, and a lower one beats a higher.

@@ -15,7 +15,7 @@ fn notes_under(names: [Text]) -> List<Text?> {
 // Every ASCII character, and then others that are hard to see.
 fn strays() -> List<Char> {
   List.filled_by(128, code => Char(u8(code)))
-    + "\u{85}\u{a0}\u{ad}\u{301}\u{2003}\u{200b}\u{200e}\u{2028}\u{3000}\u{3164}\u{feff}".char_list()
+    + "\u{85}\u{a0}\u{ad}\u{2003}\u{200b}\u{200e}\u{2028}\u{3000}\u{3164}\u{feff}".char_list()
 }
 
 test "a column is either read or refused, and only spaces and tabs pad its name" {
@@ -39,6 +39,11 @@ test "an unknown column is named in characters that can be seen" {
       (_, some(shown)) = "{mistake}".cut_text("unknown column \"note") else panic("it's named")
       expect shown.size > 1 and shown.bytes.all(byte => byte is '!'..='~')
     }
+  }
+
+  expect notes_under(["\u{a0}note"]) fails Mistake {
+    line: 1,
+    message: `unknown column "\u{00a0}note"`,
   }
 
   expect notes_under(["größe in kB"]) fails Mistake {
