@@ -70,3 +70,26 @@ if [ -w /dev/full ]; then
   expect_text err missing/new.csv
   expect_text err 'the output is incomplete'
 fi
+
+# run_while COMMAND OPTIONS...
+# The mix is read after the page, so a pipe in its place holds the run up until COMMAND is done.
+run_while() {
+  meanwhile=$1
+  shift
+  rm -f pipe
+  mkfifo pipe
+  timeout 60 sh -c "exec 3> pipe; $meanwhile; cat mix.csv >&3" &
+  "$PROGRAM" "$@" --connections pipe
+}
+
+printf '%s\n' name,share,min_kbps,max_kbps,min_rtt_ms,max_rtt_ms,min_slowdown,max_slowdown \
+  phone,1,400,900,200,200,4,4 > mix.csv
+"$PROGRAM" page.csv --connections mix.csv --save shipped.csv > report
+
+# A row that's added during the run isn't saved over.
+cp page.csv mine.csv
+add_row='echo new.js,script,1000,5,index.html,yes >> mine.csv'
+expect_exit 3 run_while "$add_row" mine.csv --save mine.csv
+expect_text err 'mine.csv: it changed during the run'
+expect_text mine.csv new.js
+diff report out
