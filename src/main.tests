@@ -1,5 +1,9 @@
 // These tests run the real main on a simulated machine.
-import server/scenarios { CommandResult, read_file, run_command, write_file }
+import file_details
+import sim
+import server/scenarios {
+  CommandResult, main_host, read_file, read_file_bytes, run_command, write_file,
+}
 
 const page_header = "file,kind,bytes,cost_ms,revealed_by,needed\n"
 const small_page = page_header + "index,document,1000,5,,yes\napp.js,script,500,7,index,yes\n"
@@ -652,5 +656,137 @@ test "spaces and tabs around a column's name are padding" with scenarios {
     output = run_command("page.csv {ten_visitors}").stdout
     expect output.contains("today      125  125     125  125  125  1,612    1,612\n")
     expect output.contains("No change is recommended.")
+  })
+}
+
+type Alias = itself | dots | symlink | linked_folder | hard_link
+
+// Returns this kind of name for a file in the working folder.
+fn Alias.make(self, name: Str) -> Text {
+  main_host().run_function(() => {
+    io.remove("link")
+    match self {
+      :itself => {}
+      :dots => io.make_folders("sub")
+      :symlink => file_details.make_symlink(system.any_path(name), "link")
+      :linked_folder => file_details.make_symlink(".", "link")
+      :hard_link => file_details.make_hard_link("./{name}", "link")
+    }
+  })
+
+  match self {
+    :itself => "{name}"
+    :dots => "./sub/../{name}"
+    :symlink | :hard_link => "link"
+    :linked_folder => "link/{name}"
+  }
+}
+
+type Edit = touch | append | same_size | empty | not_text | replace | remove
+
+fn Edit.make(self) {
+  main_host().run_function(() => match self {
+    :touch => io.open_to_write("page").write_at(0, small_page)
+    :append => io.append_lines("page", "new.js,script,1,1,index,yes\n")
+    :same_size => io.open_to_write("page").write_at(0, small_page.replace("500", "600"))
+    :empty => io.open_to_write("page").resize(0)
+    :not_text => io.open_to_write("page").write_at(0, [255])
+    :replace => {
+      io.save("draft", small_page.replace("500", "600"))
+      io.rename("draft", "page")
+    }
+    :remove => io.remove("page")
+  })
+}
+
+const small_run = "page --connections mix --visitors 2"
+
+const shipped_small_page = """
+  {long_header},may_change
+  index,document,1000,5,,yes,normal,no,both
+  app.js,script,500,7,index,yes,normal,yes,both
+
+  """
+
+// Runs `small_run` once for each of its file operations that comes after the page is read, and
+// before the new one has been written out under any name. `meanwhile` acts just before it.
+fn at_each_moment(
+  prepare: fn() -> Text,
+  meanwhile: concurrent fn(),
+  judge: fn(Str, CommandResult),
+) {
+  report = run_command(small_run).stdout
+  var moments = 0
+  for operation in 1..100 {
+    write_file("page", small_page)
+    path = prepare()
+    (result, was_in_time) = sim.pause_at_file_operation(
+      operation,
+      1m,
+      () => run_command("{small_run} --save {path}"),
+      _ => {
+        is_written = main_host()
+          .edit_disk(disk => disk.files.any((_, held) => held == shipped_small_page.bytes))
+        if not is_written { meanwhile() }
+        not is_written
+      },
+    )
+
+    if was_in_time != true { break }
+    if result.stdout != report { continue }
+    judge(path, result)
+    moments += 1
+  }
+
+  expect moments >= 3
+}
+
+test "a save never replaces an edit to the page, under any name" with scenarios {
+  (alias, change) = (each(Alias.all), each(Edit.all))
+  with_tool(() => {
+    change.make()
+    edited = read_file_bytes("page")
+    write_file("page", small_page)
+    at_each_moment(
+      () => alias.make("page"),
+      () => change.make(),
+      (path, result) => {
+        // A hard link still holds what was read if the page's own name goes to another file, or
+        // none.
+        if change is :touch or (alias is :hard_link and change is :replace | :remove) {
+          expect result.exit_code == 0 and result.stderr == ""
+          expect read_file(if alias is :hard_link { "link" } else { "page" }) == shipped_small_page
+        } else {
+          expect result.exit_code == 3
+          expect result.stderr
+            == "slowload: the page wasn't saved: {path}: it changed during the run\n"
+        }
+
+        if change is not :touch { expect read_file_bytes("page") == edited }
+      },
+    )
+  })
+}
+
+test "any other file is replaced, whatever becomes of it or the page" with scenarios {
+  change = each(Edit.all)
+  with_tool(() => {
+    at_each_moment(
+      () => Alias.itself.make("link"),
+      () => {
+        change.make()
+        write_file("link", "something else")
+      },
+      (_, result) => {
+        expect result.exit_code == 0 and read_file("link") == shipped_small_page
+      },
+    )
+  })
+}
+
+test "of two runs that save one page at once, neither undoes the other" with scenarios {
+  with_page(shop, () => {
+    command = "page.csv {ten_visitors} --save page.csv --max-early"
+    scenarios.check_concurrent("{command} 1", "{command} 2", busy: ["changed during the run"])
   })
 }

@@ -93,3 +93,38 @@ expect_exit 3 run_while "$add_row" mine.csv --save mine.csv
 expect_text err 'mine.csv: it changed during the run'
 expect_text mine.csv new.js
 diff report out
+
+# Nor is it if the page only comes to be at the path during the run.
+for move in 'mv mine.csv later.csv' 'ln mine.csv later.csv' 'ln -s mine.csv later.csv'; do
+  rm -f later.csv
+  cp page.csv mine.csv
+  expect_exit 3 run_while "$add_row; $move" mine.csv --save later.csv
+  expect_text err 'later.csv: it changed during the run'
+  expect_text later.csv new.js
+done
+
+# Or if it's read as standard input.
+cp page.csv mine.csv
+expect_exit 3 run_while "$add_row" /dev/stdin --save mine.csv < mine.csv
+expect_text mine.csv new.js
+
+# A page that's gone stays gone, whatever took its place.
+for removal in 'rm -r folder' 'rm folder/mine.csv; mkfifo folder/mine.csv'; do
+  mkdir -p folder
+  cp page.csv folder/mine.csv
+  expect_exit 3 run_while "$removal" folder/mine.csv --save folder/mine.csv
+  expect_text err 'folder/mine.csv: it changed during the run'
+  test ! -f folder/mine.csv
+done
+
+# One that was only touched is saved.
+cp page.csv mine.csv
+expect_exit 0 run_while 'touch -t 200101010000 mine.csv' mine.csv --save mine.csv
+diff shipped.csv mine.csv
+
+# A pipe has nothing to compare, and standard output replaces nothing.
+cat page.csv | "$PROGRAM" /dev/stdin --connections mix.csv --save /dev/stdout > out
+cat shipped.csv report | diff - out
+cp page.csv mine.csv
+"$PROGRAM" mine.csv --connections mix.csv --save /dev/stdout >> mine.csv
+cat page.csv shipped.csv report | diff - mine.csv
