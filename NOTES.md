@@ -25,6 +25,7 @@ The owner has accepted these as built. Their figures are from before the example
 9. Bad input or a failed check saves nothing, and a failed save leaves what was at its path intact.
 10. With `--trim MS`, the slowest tenth's average under the "changed" plan is never more than MS above the last step's, before rounding.
 11. Every column of a file that's accepted is read and obeyed.
+12. A save never replaces an edit made to the page while the search ran.
 
 ## Other rules
 - Files that are ready for the main thread get it in the order they're listed, and none is interrupted. A file that costs 0 ms still waits its turn.
@@ -41,3 +42,4 @@ The owner has accepted these as built. Their figures are from before the example
 - A percentile is the least time that at least that share of visits are within. Averages are rounded down.
 - Slow visits have the same chain if it goes through the same files. The two commonest chains are shown, each by its middle visit.
 - The page is saved before the report is printed, so it's saved even if the report is lost. Its lines end in LF, and a name is quoted only where CSV needs that.
+- It's `--save`'s own path that has to hold what was read. So a hard link to the page is still saved if the page's name was removed or given to a new file, since that loses nothing.

@@ -6,6 +6,7 @@ import io
 import system
 import ./audience
 import ./audit
+import ./destination { Destination }
 import ./lanes
 import ./limits
 import ./page { Page, Plan }
@@ -36,9 +37,11 @@ Options is cli.Cli {
 
 type Failure = mismatch(Text) | bad_input(Text) | lost_output(Text)
 
-fn parse_file<T: Owned, E: Shown>(file: cli.File, parse: fn(Str) -> T fails E) -> T {
+// Also returns the file's text.
+fn parse_file<T: Owned, E: Shown>(file: cli.File, parse: fn(Str) -> T fails E) -> (T, Text) {
   text = io.read_text(file.path()) catch e { fail Failure.bad_input("{e.unquoted()}") }
-  parse(text) catch e { fail Failure.bad_input("{file}: {e}") }
+  parsed = parse(text) catch e { fail Failure.bad_input("{file}: {e}") }
+  (parsed, text)
 }
 
 fn check(study: Study, advice: Advice) {
@@ -62,9 +65,12 @@ fn check(study: Study, advice: Advice) {
 }
 
 // Returns what went wrong, if anything. Then whatever was there is intact.
-fn save(file: cli.File, page: Page, plan: Plan) -> Text? {
-  text = page_csv.format(page, plan)
-  io.save_or_print(file.path(), add => add(text)) catch e {
+fn save(to: Destination, page: Page, plan: Plan, as_read: Str) -> Text? {
+  to.write(page_csv.format(page, plan), as_read) catch e {
+    if e.reason is :changed {
+      return "the page wasn't saved: {to.name.text()}: it changed during the run"
+    }
+
     return "the page wasn't saved: {e.unquoted()}"
   }
 
@@ -78,17 +84,18 @@ fn run(options: Options) {
   }
 
   // Nothing is saved until there's a report, and then it's the plan that the report calls changed.
-  claim before save(_, its_page, its_plan) {
+  claim before save(_, its_page, its_plan, _) {
     any report.of(its_study, its_advice) returned _ {
       its_page == its_study.page and its_plan == its_advice.to_ship().plan
     }
   }
 
-  claim never uses files except [io.read_text, save]
+  claim never uses files except [files.read, save]
 
-  (page, plan) = parse_file(options.page, page_csv.parse)
+  destination = options.save.map(file => Destination(file, options.page))
+  ((page, plan), as_read) = parse_file(options.page, page_csv.parse)
   connections = match options.connections {
-    some(file) => parse_file(file, audience.parse_connections)
+    some(file) => parse_file(file, audience.parse_connections).0
     none => audience.default_connections()
   }
 
@@ -122,7 +129,8 @@ fn run(options: Options) {
   }
 
   // The page is saved first, since a closed pipe ends the program.
-  if options.save is some(file) and save(file, study.page, advice.to_ship().plan) is some(problem) {
+  if destination is some(to)
+      and save(to, study.page, advice.to_ship().plan, as_read) is some(problem) {
     // Unlike `with_stdout`, this leaves us to report the problem even if the pipe is closed.
     io.write_stdout(output) catch e {
       fail Failure.lost_output("{problem}, and the output is incomplete: {e.text()}")
