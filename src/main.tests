@@ -790,3 +790,12 @@ test "of two runs that save one page at once, neither undoes the other" with sce
     scenarios.check_concurrent("{command} 1", "{command} 2", busy: ["changed during the run"])
   })
 }
+
+test "--save doesn't replace the mix" with scenarios {
+  with_slower_phone(shop, () => {
+    mix = read_file("mix.csv")
+    expect run_command("page.csv {ten_visitors} --save ./mix.csv")
+      == refusal("--save: ./mix.csv is the mix of connections")
+    expect read_file("mix.csv") == mix
+  })
+}
