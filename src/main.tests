@@ -799,3 +799,58 @@ test "--save doesn't replace the mix" with scenarios {
     expect read_file("mix.csv") == mix
   })
 }
+
+test "nor by any other name or link, and that's refused before the visitors are drawn"
+    with scenarios {
+  (alias, is_mix_aliased) = (each(Alias.all), each(true, false))
+  with_tool(() => {
+    // Drawing from `moon` would lead to another refusal.
+    name = each("mix", "moon")
+    (before, other_name) = (read_file(name), alias.make(name))
+    (mix, path) = if is_mix_aliased { (other_name[..], name) } else { (name, other_name[..]) }
+    expect run_command("page --connections {mix} --save {path}")
+      == refusal("--save: {path} is the mix of connections")
+    expect read_file(name) == before and read_file(path) == before
+  })
+}
+
+test "a copy of the mix is just another file" with scenarios {
+  with_tool(() => {
+    write_file("copy", read_file("mix") else panic("there's a mix"))
+    expect run_command("{small_run} --save copy").exit_code == 0
+    expect read_file("copy") == shipped_small_page
+  })
+}
+
+test "the mix isn't replaced if it only comes to be at the path during the search" with scenarios {
+  is_moved = each(true, false)
+  with_tool(() => {
+    mix = read_file("mix") else panic("there's a mix")
+
+    // The first operation that's too late for the refusal as bad input ends the test.
+    var operation = 0
+    loop {
+      operation += 1
+      write_file("mix", mix)
+      (result, _) = sim.pause_at_file_operation(
+        operation,
+        1m,
+        () => run_command("{small_run} --save new"),
+        _ => {
+          main_host().run_function(() => {
+            if is_moved { io.rename("mix", "new") } else { file_details.make_symlink("mix", "new") }
+          })
+        },
+      )
+
+      expect read_file("new") == mix and result.exit_code is 2 | 3
+      scenarios.remove_file("new")
+      if result.exit_code == 3 {
+        expect result.stderr
+          == "slowload: the page wasn't saved: new: it's the mix of connections\n"
+        expect result.stdout.contains("What to ship")
+        return
+      }
+    }
+  })
+}

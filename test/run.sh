@@ -128,3 +128,11 @@ cat shipped.csv report | diff - out
 cp page.csv mine.csv
 "$PROGRAM" mine.csv --connections mix.csv --save /dev/stdout >> mine.csv
 cat page.csv shipped.csv report | diff - mine.csv
+
+# The mix isn't replaced if it's read as standard input, but from a pipe it's no file.
+cp mix.csv measured.csv
+expect_exit 2 "$PROGRAM" page.csv --connections /dev/stdin --save measured.csv < measured.csv
+expect_text err measured.csv
+diff mix.csv measured.csv
+cat mix.csv | "$PROGRAM" page.csv --connections /dev/stdin --save /dev/stdout > out
+cat shipped.csv report | diff - out
