@@ -25,7 +25,7 @@ The owner has accepted these as built. Their figures are from before the example
 9. Bad input or a failed check saves nothing, and a failed save leaves what was at its path intact.
 10. With `--trim MS`, the slowest tenth's average under the "changed" plan is never more than MS above the last step's, before rounding.
 11. Every column of a file that's accepted is read and obeyed.
-12. A save never replaces an edit made to the page while the search ran.
+12. A save never replaces the mix, or an edit made to the page while the search ran.
 
 ## Other rules
 - Files that are ready for the main thread get it in the order they're listed, and none is interrupted. A file that costs 0 ms still waits its turn.

@@ -26,13 +26,16 @@ fn Input.is_at(self, other: cli.File) -> Bool {
   @opened is some(file) and (file.stat().is_same_file(there) catch _ { true })
 }
 
-pub type Destination { pub readonly name: cli.File, page: Input, was_page: Bool }
+pub type Destination { pub readonly name: cli.File, page: Input, was_page: Bool, mix: Input? }
 
 // Call this before the page is read. Later it may be gone, and then nothing shows where it was.
-pub fn Destination.new(name: cli.File, page_name: cli.File) -> Destination uses files.read {
+pub fn Destination.new(name: cli.File, page_name: cli.File, mix_name: cli.File?) -> Destination
+    uses files.read {
   page = Input(page_name)
-  Destination { name, was_page: page.is_at(name), page }
+  Destination { name, was_page: page.is_at(name), page, mix: mix_name.map(file => Input(file)) }
 }
+
+pub fn Destination.is_mix(self) -> Bool { @mix is some(mix) and mix.is_at(@name) }
 
 // This is added to, and never replaced, whatever file it leads to.
 fn Destination.is_standard_output(self) -> Bool { @name.text() is "/dev/stdout" | "/dev/fd/1" }

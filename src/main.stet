@@ -66,12 +66,20 @@ fn check(study: Study, advice: Advice) {
 
 // Returns what went wrong, if anything. Then whatever was there is intact.
 fn save(to: Destination, page: Page, plan: Plan, as_read: Str) -> Text? {
-  to.write(page_csv.format(page, plan), as_read) catch e {
+  not_saved = "the page wasn't saved"
+  text = page_csv.format(page, plan)
+
+  // It wasn't at first, but files can move during a long search.
+  if to.is_mix() {
+    return "{not_saved}: {to.name.text()}: it's the mix of connections"
+  }
+
+  to.write(text, as_read) catch e {
     if e.reason is :changed {
-      return "the page wasn't saved: {to.name.text()}: it changed during the run"
+      return "{not_saved}: {to.name.text()}: it changed during the run"
     }
 
-    return "the page wasn't saved: {e.unquoted()}"
+    return "{not_saved}: {e.unquoted()}"
   }
 
   none
@@ -92,7 +100,11 @@ fn run(options: Options) {
 
   claim never uses files except [files.read, save]
 
-  destination = options.save.map(file => Destination(file, options.page))
+  destination = options.save.map(file => Destination(file, options.page, options.connections))
+  if destination is some(to) and to.is_mix() {
+    fail Failure.bad_input("--save: {to.name.text()} is the mix of connections")
+  }
+
   ((page, plan), as_read) = parse_file(options.page, page_csv.parse)
   connections = match options.connections {
     some(file) => parse_file(file, audience.parse_connections).0

@@ -800,6 +800,10 @@ test "--save doesn't replace the mix" with scenarios {
   })
 }
 
+fn read_through_links(path: Str) -> Text {
+  main_host().run_function(() => io.read_text(system.any_path(path)))
+}
+
 test "nor by any other name or link, and that's refused before the visitors are drawn"
     with scenarios {
   (alias, is_mix_aliased) = (each(Alias.all), each(true, false))
@@ -810,7 +814,7 @@ test "nor by any other name or link, and that's refused before the visitors are 
     (mix, path) = if is_mix_aliased { (other_name[..], name) } else { (name, other_name[..]) }
     expect run_command("page --connections {mix} --save {path}")
       == refusal("--save: {path} is the mix of connections")
-    expect read_file(name) == before and read_file(path) == before
+    expect read_file(name) == before and read_through_links(path) == before
   })
 }
 
@@ -843,8 +847,8 @@ test "the mix isn't replaced if it only comes to be at the path during the searc
         },
       )
 
-      expect read_file("new") == mix and result.exit_code is 2 | 3
-      scenarios.remove_file("new")
+      expect read_through_links("new") == mix and result.exit_code is 2 | 3
+      main_host().run_function(() => io.remove("new"))
       if result.exit_code == 3 {
         expect result.stderr
           == "slowload: the page wasn't saved: new: it's the mix of connections\n"
