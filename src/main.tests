@@ -858,3 +858,89 @@ test "the mix isn't replaced if it only comes to be at the path during the searc
     }
   })
 }
+
+test "an empty file takes its tick, and its share of that tick's bandwidth" with scenarios {
+  page = """
+    file,kind,bytes,cost_ms,revealed_by,needed,priority,early,may_change
+    index.html,document,9000,10,,yes,high,no,
+    a.css,style,6000,2,index.html,no,high,no,nothing
+    b.css,style,6000,2,index.html,no,high,no,nothing
+    c.css,style,6000,2,index.html,no,high,no,nothing
+    d.css,style,6000,2,index.html,no,high,no,nothing
+    flags.json,data,0,0,index.html,yes,low,no,nothing
+    beacon.gif,image,0,0,index.html,no,low,no,
+    app.js,script,20000,30,flags.json,yes,normal,no,priority
+    hero.jpg,image,12000,8,app.js,yes,low,no,
+    """
+  expected = """
+    9 files, 65,000 bytes, 10 visitors. Times are in ms.
+
+    Time until the page is usable
+               fastest  p25  median  p75  p90    p99  slowest
+      today        146  146     146  146  146  2,093    2,093
+      changed      121  121     121  121  121  1,672    1,672
+
+    Visits by that time
+       from     to  today                            changed
+        100    199      9  ########################        9  ########################
+        200    499      0                                  0
+        500    999      0                                  0
+      1,000  1,999      0                                  1  ###
+      2,000  4,999      1  ###                             0
+
+    Recommended changes, to make in this order, with the slowest tenth's average after each
+      step  slowest tenth  gain  median  change
+                    2,093           146  as it is today
+         1          1,672   421     121  hero.jpg: fetch early, normal priority
+
+    What to ship
+      hero.jpg: fetch early, normal priority
+      Early fetches: 0 today, 1 after.
+
+    What the slowest tenth waits for today, on average
+      round trips           800
+      downloads           1,101
+      a busy main thread      0
+      processing            192
+
+      The chain behind 1 of the 1 slowest visit, as in this one
+      (400 kbit/s, 200 ms round trip, 4x slowdown, usable at 2,093)
+       from  for  file        wait
+          0  200  index.html  round trip
+        200  181  index.html  download 9,000 bytes
+        381   40  index.html  parse
+        421  200  flags.json  round trip
+        621    1  flags.json  download 0 bytes, beside a.css, b.css and 3 more
+        622  200  app.js      round trip
+        822  679  app.js      download 20,000 bytes, beside a.css, b.css and 2 more
+      1,501  120  app.js      run
+      1,621  200  hero.jpg    round trip
+      1,821  240  hero.jpg    download 12,000 bytes
+      2,061   32  hero.jpg    decode
+
+    What the slowest tenth waits for after the changes, on average
+      round trips         600
+      downloads           880
+      a busy main thread    0
+      processing          192
+
+      The chain behind 1 of the 1 slowest visit, as in this one
+      (400 kbit/s, 200 ms round trip, 4x slowdown, usable at 1,672)
+       from  for  file        wait
+          0  200  index.html  round trip
+        200  181  index.html  download 9,000 bytes
+        381   40  index.html  parse
+        421  200  flags.json  round trip
+        621    1  flags.json  download 0 bytes, beside a.css, b.css and 4 more
+        622  200  app.js      round trip
+        822  698  app.js      download 20,000 bytes, beside a.css, b.css and 3 more
+      1,520  120  app.js      run
+      1,640   32  hero.jpg    decode
+
+    Every visit matches the plain version tick for tick, today and after each step.
+
+    """
+  with_slower_phone(page, () => {
+    expect run_command("page.csv {ten_visitors} --check") == CommandResult { stdout: expected }
+  })
+}
