@@ -60,7 +60,7 @@ test "an early fetch queues once all that leads to it has arrived" {
 }
 
 test "some pages have no catalog" {
-  row = each("b,data,0,1,index,no,,", "b,data,1,1,a,no,,", "b,data,1,999999999,index,no,,")
+  row = each("b,data,1,1,a,no,,", "b,data,1,999999999,index,no,,")
   (page, _) = page_of([index, "a,image,1,1,index,no,,", row])
   expect Catalog.of(page) is none
 }

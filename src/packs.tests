@@ -38,6 +38,24 @@ test "times match the plain version, with several plans side by side" (seed: Int
   expect_plain_times(page, plans, samples.any_visitors(edit rng, count))
 }
 
+test "they match where files of 0, 1 or 2 bytes land and arrive in the same few ticks" (seed: Int) {
+  var rng = random.new(seed)
+  size = rng.between(1, 12)
+  (page, plan) = samples.any_ordinary_page(edit rng, size)
+  tiny_page = Page {
+    files: page.files.map(file => File { ..file, bytes: rng.below(3), cost: rng.below(2) }),
+  }
+
+  // A round takes from a fraction of a tick to dozens of them.
+  visitors = List.filled_by(2 * width, _ => Visitor {
+    kbps: 2 + samples.any_magnitude(edit rng, 1000),
+    round_trip: rng.below(3),
+    slowdown: Slowdown.units(rng.between(1, 300)),
+  })
+
+  expect_plain_times(tiny_page, [plan, samples.any_plan(edit rng, size, 0.7)], visitors)
+}
+
 test "they match on a page that fills the queues" {
   var rng = random.new(each(0..3))
   (page, plan) = samples.any_ordinary_page(edit rng, 120)

@@ -50,13 +50,14 @@ pub fn any_plan(edit rng: random.Rng, size: Size, early_share: F64) -> Plan {
   })
 }
 
-// No file is empty, and only those that use the main thread reveal others.
+// Only files that use the main thread reveal others. In half of these pages, none is empty.
 pub fn any_ordinary_page(edit rng: random.Rng, size: Size) -> (Page, Plan) {
   (page, plan) = any_page(edit rng, size)
   most_cost = [0, 1, 8][rng.below(3)]  // This decides how an event's bits are laid out.
+  least_bytes = rng.below(2)
   var files = page.files.map(file => File {
     ..file,
-    bytes: max(file.bytes, 1),
+    bytes: max(file.bytes, least_bytes),
     cost: min(file.cost, most_cost),
   })
 
