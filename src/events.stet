@@ -119,15 +119,13 @@ spec fn Download.reads_back(self, format: Format, files: [File], first_arrival: 
     and @payload & priority_mask == Int(@priority) + 1
 }
 
-// Returns none for a page that events can't describe. That's one with an empty file, one in which a
-// font or an image reveals a file, or one whose numbers don't fit. Tests ask for more place bits,
-// to bring the limit on a lane's counts down to where short visits reach it.
+// Returns none for a page that events can't describe. That's one in which a font or an image
+// reveals a file, or one whose numbers don't fit. Tests ask for more place bits, to bring the limit
+// on a lane's counts down to where short visits reach it.
 pub fn Catalog.of(page: Page, least_place_bits: PlaceBits = min_place_bits) -> Catalog? {
   files = page.files[..]
   uses_main_thread = files.map(file => file.kind.uses_main_thread)
-  if files.any(file => file.bytes == 0 or not uses_main_thread[file.revealed_by else document]) {
-    return none
-  }
+  if files.any(file => not uses_main_thread[file.revealed_by else document]) { return none }
 
   revealers = List.filled_by(files.size, id => FileId(id)).filter(id => uses_main_thread[id])
   first_arrival = first_revealed_wave + revealers.size

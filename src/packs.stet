@@ -170,7 +170,10 @@ inline fn Pack.look_ahead(edit self, format: Format) {
     rounds = count_in(arrival[k], format) - @round[k]
     ticks = later(((rounds * @round_bits[k] - @spare_bits[k]) / @kbps[k]).ceil(), 1.0)
     end = if @round_bits[k] == 0.0 { far_future } else { @now[k] + ticks }
-    @next_arrival[k] = if rounds > 0.0 { end } else { @now[k] }
+
+    // All that's due in a tick arrives before a wave lands in it. So just after a landing, a file
+    // with no rounds to go is an empty one, which takes a tick. Any other's time is known.
+    @next_arrival[k] = if (rounds > 0.0) | (@has_landed[k] != 0) { end } else { @next_arrival[k] }
 
     cost = to_count(format.cost_in(job[k]))
     @next_done[k] = @next_start[k] + @duration(k, cost)
@@ -195,10 +198,11 @@ inline fn Pack.advance(edit self, format: Format) {
     @requested[k] = if @started[k] & events.has_wave != 0 { wave } else { no_key }
 
     now = if starts { sooner(first_byte, next) } else { next }
-    arrived = if now == @next_arrival[k] { arrival[k] } else { no_key }
-    key = if now == next_landing { landing[k] } else { arrived }
+    arrives = now == @next_arrival[k]
+    landed = if now == next_landing { landing[k] } else { no_key }
+    key = if arrives { arrival[k] } else { landed }
     @place[k] = if key == no_key { @table[k] } else { @table[k] +% (key & format.place_mask) }
-    @has_landed[k] = if now == next_landing { 1 } else { 0 }
+    @has_landed[k] = if (now == next_landing) & (not arrives) { 1 } else { 0 }
     @ticks[k] = now - @now[k]
     @now[k] = now
   }
