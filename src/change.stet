@@ -81,6 +81,23 @@ pub fn swaps_among(singles: [Change]) -> List<Change> {
   stopped.flat_map(stop => started.map(start => Change { ..start, in_place_of: stop.files[0] }))
 }
 
+// Drops each change to an empty image or font that an earlier change makes to one just like it,
+// since they'd tie. Such changes seldom make any visit slower, so each would be tried on all the
+// slow ones.
+pub fn drop_repeats(page: Page, plan: Plan, edit changes: List<Change>) {
+  revealers = Set.of(page.files.filter_map(file => file.revealed_by))
+  var seen = Set<(FileId?, Int?, Fetch, Hint, FileId?)>()
+  changes.retain(change => {
+    [id] = change.files else return true
+    file = page.files[id]
+
+    // A file's row decides its turn on the main thread.
+    if file.bytes > 0 or file.kind.uses_main_thread or revealers.has(id) { return true }
+    awaited_cost: Int? = if file.is_needed { file.cost } else { none }
+    seen.add((file.revealed_by, awaited_cost, plan[id], change.hint, change.in_place_of))
+  })
+}
+
 // When the page waits for several files at once, speeding up just one gains nothing. So these
 // change together the files that one file reveals, or those of the whole page, with the needed ones
 // apart from the rest.

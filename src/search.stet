@@ -294,6 +294,7 @@ fn Search.best(
 ) -> Proposal? {
   claim if result is some(proposal) { @is_honest(proposal) }
 
+  change.drop_repeats(@loader.page, @current.plan, edit changes)
   var contest = Contest { first_group: changes.size }
   changes.append(groups)
 
