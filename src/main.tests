@@ -944,3 +944,13 @@ test "an empty file takes its tick, and its share of that tick's bandwidth" with
     expect run_command("page.csv {ten_visitors} --check") == CommandResult { stdout: expected }
   })
 }
+
+test "more than ten million visitors are refused at once, with the range" with scenarios {
+  with_tool(() => {
+    // The page is never looked for.
+    expect run_command("missing --visitors {each(10_000_001, 1_000_000_000, 0)}")
+      == refusal("--visitors must be 1 to 10000000 (see --help)")
+    expect run_command("missing --visitors 10000000") == refusal("missing: no such file or folder")
+    expect run_command("--help").stdout.contains("visitors to simulate (1 to 10000000)")
+  })
+}
