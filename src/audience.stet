@@ -7,6 +7,9 @@ import ./units { Amount, PositiveAmount }
 // How many times longer a device takes to process a file than the office machine does.
 pub type Slowdown = Decimal(2) where 0.01 <= it <= 1_000_000
 
+// A run keeps every visitor in memory, and their time after each step.
+pub const max_visitors = 10_000_000
+
 pub data Visitor {
   kbps: PositiveAmount,  // A kilobit per second is a bit per tick.
   round_trip: Amount,
@@ -60,6 +63,7 @@ fn Connection.draw_visitor(self, edit rng: random.Rng) -> Visitor {
 
 pub fn draw(connections: [Connection], count: Amount, seed: Int) -> List<Visitor> {
   require not connections.is_empty()
+  proved require count <= max_visitors
 
   var rng = random.new(seed), visitors = List<Visitor>()
   for at, its_count in head_counts(connections, count, seed) {
