@@ -42,3 +42,7 @@ test "$(awk '$1 == "today" { $1 = ""; print }' out)" = "$changed"
 
 # Its list, shortened.
 check_trim 5 --connections mix.csv --visitors 700 --min-gain 1 --max-early 9
+
+# The most visitors that are allowed, which take about 1 GB.
+"$PROGRAM" "$(dirname "$0")/../examples/marketplace.csv" --visitors 10000000 > out
+grep -q '10,000,000 visitors' out

@@ -15,13 +15,15 @@ import ./report
 import ./search { Advice, Study }
 import ./units { PositiveAmount, max_amount }
 
+type VisitorCount = Int where 1 <= it <= audience.max_visitors
+
 // Loads a page over simulated connections, and finds the early fetches and priorities that help its
 // slowest visitors.
 data Options {
-  page: cli.File,                   // a CSV file that lists the page's files
-  connections: cli.File?,           // a CSV file to use in place of the built-in mix of connections
-  visitors: PositiveAmount = 5000,  // how many visitors to simulate
-  seed: Int = 1,                    // draw different visitors
+  page: cli.File,                 // a CSV file that lists the page's files
+  connections: cli.File?,         // a CSV file to use in place of the built-in mix of connections
+  visitors: VisitorCount = 5000,  // how many visitors to simulate
+  seed: Int = 1,                  // draw different visitors
   // the least that a change has to take off the slowest tenth's average
   min_gain: PositiveAmount = 10,
   max_early: limits.Count?,  // the most early fetches to go up to, counting today's
