@@ -22,9 +22,10 @@ make_marketplace 1 300 5000000 12
 echo beacon.gif,image,0,0,f0,no,low,no >> page.csv
 expect_like_cost 'one beacon'
 
-# Needed or not, early or not, and whatever they reveal.
-for nth in 10 2; do
-  make_marketplace "$nth" 300 5000000 20
+# Needed or not, early or not, and whatever they reveal. Each seed's page takes as many steps either way.
+for seed_and_nth in 1/10 4/2; do
+  nth=${seed_and_nth#*/}
+  make_marketplace "${seed_and_nth%/*}" 300 5000000 20
   awk -F, -v OFS=, -v nth="$nth" 'NR > 2 && NR % nth == 0 { $3 = 0 } NR % 25 == 0 { $8 = "yes" } { print }' \
     page.csv > emptied.csv
   mv emptied.csv page.csv
