@@ -791,6 +791,26 @@ test "of two runs that save one page at once, neither undoes the other" with sce
   })
 }
 
+test "a page that's left alone is saved over itself" with scenarios {
+  rows = locked_rows.replace("nothing", "normal,no")
+  with_slower_phone("{long_header}\n{rows}", () => {
+    report = run_command("page.csv {ten_visitors}")
+    expect run_command("page.csv {ten_visitors} --save page.csv") == report
+    expect advice_in(report.stdout) == """
+                      1,612           125  as it is today
+           1          1,192   420     100  hero.jpg: fetch early
+           2          1,072   120      88  app.js: fetch early, high priority
+
+      What to ship
+        app.js: fetch early, high priority
+        hero.jpg: fetch early
+        Early fetches: 0 today, 2 after.
+      """
+    expect run_command("page.csv {ten_visitors}").stdout
+      .contains("today       88   88      88   88   88  1,072")
+  })
+}
+
 test "--save doesn't replace the mix" with scenarios {
   with_slower_phone(shop, () => {
     mix = read_file("mix.csv")
