@@ -9,7 +9,6 @@ import ./audit
 import ./destination { Destination }
 import ./lanes
 import ./limits
-import ./page { Page, Plan }
 import ./page_csv
 import ./report
 import ./search { Advice, Study }
@@ -66,27 +65,6 @@ fn check(study: Study, advice: Advice) {
   }
 }
 
-// Returns what went wrong, if anything. Then whatever was there is intact.
-fn save(to: Destination, page: Page, plan: Plan, as_read: Str) -> Text? {
-  not_saved = "the page wasn't saved"
-  text = page_csv.format(page, plan)
-
-  // It wasn't at first, but files can move during a long search.
-  if to.is_mix() {
-    return "{not_saved}: {to.name.text()}: it's the mix of connections"
-  }
-
-  to.write(text, as_read) catch e {
-    if e.reason is :changed {
-      return "{not_saved}: {to.name.text()}: it changed during the run"
-    }
-
-    return "{not_saved}: {e.unquoted()}"
-  }
-
-  none
-}
-
 fn run(options: Options) {
   // With --check, a report is only made of advice that has passed it.
   claim before report.of(its_study, its_advice) {
@@ -94,17 +72,18 @@ fn run(options: Options) {
   }
 
   // Nothing is saved until there's a report, and then it's the plan that the report calls changed.
-  claim before save(_, its_page, its_plan, _) {
+  claim before Destination.save(_, its_page, its_plan, _) {
     any report.of(its_study, its_advice) returned _ {
       its_page == its_study.page and its_plan == its_advice.to_ship().plan
     }
   }
 
-  claim never uses files except [files.read, save]
+  claim never uses files except [files.read, Destination.save]
 
-  destination = options.save.map(file => Destination(file, options.page, options.connections))
-  if destination is some(to) and to.is_mix() {
-    fail Failure.bad_input("--save: {to.name.text()} is the mix of connections")
+  destination = options.save.map(
+    file => Destination(file, options.page, options.connections)
+  ) catch e {
+    fail Failure.bad_input("--save: {e.reason}")
   }
 
   ((page, plan), as_read) = parse_file(options.page, page_csv.parse)
@@ -143,14 +122,17 @@ fn run(options: Options) {
   }
 
   // The page is saved first, since a closed pipe ends the program.
-  if destination is some(to)
-      and save(to, study.page, advice.to_ship().plan, as_read) is some(problem) {
-    // Unlike `with_stdout`, this leaves us to report the problem even if the pipe is closed.
-    io.write_stdout(output) catch e {
-      fail Failure.lost_output("{problem}, and the output is incomplete: {e.text()}")
-    }
+  if destination is some(to) {
+    to.save(study.page, advice.to_ship().plan, as_read) catch not_saved {
+      problem = "the page wasn't saved: {not_saved.reason}"
 
-    fail Failure.lost_output(problem)
+      // Unlike `with_stdout`, this leaves us to report the problem even if the pipe is closed.
+      io.write_stdout(output) catch e {
+        fail Failure.lost_output("{problem}, and the output is incomplete: {e.text()}")
+      }
+
+      fail Failure.lost_output(problem)
+    }
   }
 
   io.with_stdout(print => print(output)) catch e {
