@@ -4,11 +4,12 @@
 import cli
 import io
 import system
-import ./audience
+import ./audience { Visitor }
 import ./audit
-import ./destination { Destination }
+import ./destination { Destination, NotSaved }
 import ./lanes
 import ./limits
+import ./page { Page, Plan }
 import ./page_csv
 import ./report
 import ./search { Advice, Study }
@@ -38,11 +39,81 @@ Options is cli.Cli {
 
 type Failure = mismatch(Text) | bad_input(Text) | lost_output(Text)
 
-// Also returns the file's text.
-fn parse_file<T: Owned, E: Shown>(file: cli.File, parse: fn(Str) -> T fails E) -> (T, Text) {
-  text = io.read_text(file.path()) catch e { fail Failure.bad_input("{e.unquoted()}") }
-  parsed = parse(text) catch e { fail Failure.bad_input("{file}: {e}") }
-  (parsed, text)
+fn run(options: Options) {
+  // With --check, a report is only made of advice that has passed it.
+  claim before report.of(its_study, its_advice, is_checked) {
+    if options.check or is_checked { check(its_study, its_advice) returned _ }
+  }
+
+  // Nothing is saved until there's a report, and then it's the plan that the report calls changed.
+  claim before Destination.save(_, its_page, its_plan, _) {
+    any report.of(its_study, its_advice, _) returned _ {
+      its_page == its_study.page and its_plan == its_advice.to_ship().plan
+    }
+  }
+
+  claim never uses files except [files.read, Destination.save]
+
+  destination = options.destination()
+  page_text = read_text(options.page)
+  (page, plan) = parse_text(options.page, page_text, page_csv.parse)
+  study = options.study(page, draw_visitors(options, page))
+  advice = advise(study, plan)
+
+  // This goes first, since the report would panic at some of the differences that it looks for.
+  if options.check { check(study, advice) }
+  output = report.of(study, advice, is_checked: options.check)
+
+  // The page is saved even if the report is lost, and the report is printed even if the save fails.
+  var not_saved: NotSaved? = none
+  if destination is some(to) {
+    to.save(study.page, advice.to_ship().plan, page_text) catch e { not_saved = e }
+  }
+
+  print(output, not_saved)
+}
+
+fn Options.destination(self) -> Destination? {
+  name = try @save
+  Destination(name, @page, @connections) catch e { fail Failure.bad_input("--save: {e.reason}") }
+}
+
+fn read_text(file: cli.File) -> Text {
+  io.read_text(file.path()) catch e { fail Failure.bad_input("{e.unquoted()}") }
+}
+
+// Names the file that the text is from, if there's a mistake in it.
+fn parse_text<T: Owned, E: Shown>(file: cli.File, text: Str, parse: fn(Str) -> T fails E) -> T {
+  parse(text) catch e { fail Failure.bad_input("{file}: {e}") }
+}
+
+fn draw_visitors(options: Options, page: Page) -> List<Visitor> {
+  connections = match options.connections {
+    some(file) => parse_text(file, read_text(file), audience.parse_connections)
+    none => audience.default_connections()
+  }
+
+  visitors = audience.draw(connections, options.visitors, options.seed)
+  if not visitors.all(visitor => lanes.can_load(page, visitor)) {
+    fail Failure.bad_input(
+      "a visit could take over {max_amount.with_commas()} ms, which is too long to simulate"
+    )
+  }
+
+  visitors
+}
+
+fn Options.study(self, take page: Page, take visitors: List<Visitor>) -> Study {
+  Study { page, visitors, min_gain: @min_gain, max_early: @max_early, trim: @trim }
+}
+
+fn advise(study: Study, plan: Plan) -> Advice {
+  advice = study.advise(plan)
+  if advice.has_slipped {
+    Log.line("slowload: warning: a bug in the search's shortcuts may have cost it a better step")
+  }
+
+  advice
 }
 
 fn check(study: Study, advice: Advice) {
@@ -65,79 +136,19 @@ fn check(study: Study, advice: Advice) {
   }
 }
 
-fn run(options: Options) {
-  // With --check, a report is only made of advice that has passed it.
-  claim before report.of(its_study, its_advice) {
-    if options.check { check(its_study, its_advice) returned _ }
+// Prints the report, and then fails if it was lost or the page wasn't saved.
+fn print(output: Str, not_saved: NotSaved?) {
+  var problems = List<Text>()
+  if not_saved is some(e) { problems.push("the page wasn't saved: {e.reason}") }
+
+  // At a closed pipe `with_stdout` ends the program quietly, which mustn't hide a failed save.
+  {
+    if not_saved is none { io.with_stdout(add => add(output)) } else { io.write_stdout(output) }
+  } catch e {
+    problems.push("the output is incomplete: {e.text()}")
   }
 
-  // Nothing is saved until there's a report, and then it's the plan that the report calls changed.
-  claim before Destination.save(_, its_page, its_plan, _) {
-    any report.of(its_study, its_advice) returned _ {
-      its_page == its_study.page and its_plan == its_advice.to_ship().plan
-    }
-  }
-
-  claim never uses files except [files.read, Destination.save]
-
-  destination = options.save.map(
-    file => Destination(file, options.page, options.connections)
-  ) catch e {
-    fail Failure.bad_input("--save: {e.reason}")
-  }
-
-  ((page, plan), as_read) = parse_file(options.page, page_csv.parse)
-  connections = match options.connections {
-    some(file) => parse_file(file, audience.parse_connections).0
-    none => audience.default_connections()
-  }
-
-  visitors = audience.draw(connections, options.visitors, options.seed)
-  if not visitors.all(visitor => lanes.can_load(page, visitor)) {
-    fail Failure.bad_input(
-      "a visit could take over {max_amount.with_commas()} ms, which is too long to simulate"
-    )
-  }
-
-  study = Study {
-    page,
-    visitors,
-    min_gain: options.min_gain,
-    max_early: options.max_early,
-    trim: options.trim,
-  }
-
-  advice = study.advise(plan)
-  if advice.has_slipped {
-    Log.line("slowload: warning: a bug in the search's shortcuts may have cost it a better step")
-  }
-
-  // This goes first, since the report would panic at some of the differences that it looks for.
-  if options.check { check(study, advice) }
-  var output = report.of(study, advice)
-  if options.check {
-    output.add(
-      "\nEvery visit matches the plain version tick for tick, today and after each step.\n"
-    )
-  }
-
-  // The page is saved first, since a closed pipe ends the program.
-  if destination is some(to) {
-    to.save(study.page, advice.to_ship().plan, as_read) catch not_saved {
-      problem = "the page wasn't saved: {not_saved.reason}"
-
-      // Unlike `with_stdout`, this leaves us to report the problem even if the pipe is closed.
-      io.write_stdout(output) catch e {
-        fail Failure.lost_output("{problem}, and the output is incomplete: {e.text()}")
-      }
-
-      fail Failure.lost_output(problem)
-    }
-  }
-
-  io.with_stdout(print => print(output)) catch e {
-    fail Failure.lost_output("the output is incomplete: {e.text()}")
-  }
+  if not problems.is_empty() { fail Failure.lost_output(problems.join(", and ")) }
 }
 
 fn report_error(exit_code: u8, message: Str) -> u8 {

@@ -14,7 +14,8 @@ import ./timeline { Timeline }
 import ./units { LoadTime, Tick }
 import ./waits { Cause, Wait }
 
-pub fn of(study: Study, advice: Advice) -> Text {
+// `is_checked` says that the advice has passed --check.
+pub fn of(study: Study, advice: Advice, is_checked: Bool = false) -> Text {
   if advice.shorter is not none { confirm(study, advice.outcome()) }
 
   var sections: List<Text> = [
@@ -27,6 +28,12 @@ pub fn of(study: Study, advice: Advice) -> Text {
   sections.push(chains(study, advice.today, "today"))
   if not advice.steps.is_empty() {
     sections.push(chains(study, advice.to_ship(), "after the changes"))
+  }
+
+  if is_checked {
+    sections.push(
+      "Every visit matches the plain version tick for tick, today and after each step.\n"
+    )
   }
 
   sections.join("\n")
