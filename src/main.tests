@@ -9,23 +9,22 @@ const page_header = "file,kind,bytes,cost_ms,revealed_by,needed\n"
 const small_page = page_header + "index,document,1000,5,,yes\napp.js,script,500,7,index,yes\n"
 const mix_header = "name,share,min_kbps,max_kbps,min_rtt_ms,max_rtt_ms,min_slowdown,max_slowdown\n"
 
-fn with_tool(scene: fn()) {
-  files: List<(Text, Text)> = [
-    ("page", small_page),
-    ("orphan", small_page + "lost.js,script,1,1,,no\n"),
-    ("mix", mix_header + "office,9,800,800,10,10,1,1\nphone,1,80,80,100,100,4,4\n"),
-    ("moon", mix_header + "far,1,800,800,600000000,600000000,1,1\n"),
-    (
-      "mostly_near",
-      mix_header + "near,99,800,800,9,9,1,1\nfar,1,800,800,600000000,600000000,1,1\n",
-    ),
-  ]
-  scenarios.run(
-    main,
-    autostart: false,
-    files: files.map(((name, text)) => (name[..], text[..])),
-    scene,
-  )
+const small_mix = mix_header + "office,9,800,800,10,10,1,1\nphone,1,80,80,100,100,4,4\n"
+const small_run = "page.csv --connections mix.csv --visitors 2"
+
+// The slowest tenth of `ten_visitors` is the phone.
+const one_phone = mix_header + "office,9,20000,20000,20,20,1,1\nphone,1,800,800,200,200,4,4\n"
+const slower_phone = mix_header + "office,9,20000,20000,20,20,1,1\nphone,1,400,400,200,200,4,4\n"
+
+// Its visits are too long to simulate.
+const moon = mix_header + "far,1,800,800,600000000,600000000,1,1\n"
+
+// Nothing reveals its last file.
+const orphan_page = small_page + "lost.js,script,1,1,,no\n"
+
+// Runs `scene` on a machine that has these as page.csv and mix.csv.
+fn with_files(page: Str, mix: Str, scene: fn()) {
+  scenarios.run(main, autostart: false, files: [("page.csv", page), ("mix.csv", mix)], scene)
 }
 
 fn refusal(message: Str) -> CommandResult {
@@ -90,31 +89,31 @@ test "the whole report" with scenarios {
        250   28  app.js  run
 
     """
-  with_tool(() => {
-    expect run_command("page --connections mix --visitors 10") == CommandResult { stdout: expected }
+  with_files(small_page, small_mix, () => {
+    expect run_command("page.csv {ten_visitors}") == CommandResult { stdout: expected }
   })
 }
 
 test "says so when nothing gains enough" with scenarios {
-  with_tool(() => {
-    output = run_command("page --connections mix --visitors 10 --min-gain 121").stdout
+  with_files(small_page, small_mix, () => {
+    output = run_command("page.csv {ten_visitors} --min-gain 121").stdout
     expect output.contains("No change is recommended.") and not output.contains("changed")
     expect not output.contains("What to ship")
   })
 }
 
 test "one visitor is enough, and the seed chooses them" with scenarios {
-  with_tool(() => {
-    first = run_command("page --visitors 1")
+  with_files(small_page, small_mix, () => {
+    first = run_command("page.csv --visitors 1")
     expect first.stdout.starts_with("2 files, 1,500 bytes, 1 visitor.")
-    expect run_command("page --visitors 1 --seed 1") == first
-    expect run_command("page --visitors 1 --seed 2").stdout != first.stdout
+    expect run_command("page.csv --visitors 1 --seed 1") == first
+    expect run_command("page.csv --visitors 1 --seed 2").stdout != first.stdout
   })
 }
 
 test "--check adds its verdict to the same report" with scenarios {
-  with_tool(() => {
-    command = "page --connections mix --visitors 20"
+  with_files(small_page, small_mix, () => {
+    command = "page.csv {twenty_visitors}"
     verdict = "\nEvery visit matches the plain version tick for tick, today and after each step.\n"
     expect run_command(command + " --check")
       == CommandResult { stdout: run_command(command).stdout + verdict }
@@ -122,14 +121,16 @@ test "--check adds its verdict to the same report" with scenarios {
 }
 
 test "bad input exits with 2, and says where" with scenarios {
-  with_tool(() => {
+  mostly_near = mix_header + "near,99,800,800,9,9,1,1\nfar,1,800,800,600000000,600000000,1,1\n"
+  with_files(small_page, each(moon, mostly_near), () => {
+    write_file("orphan.csv", orphan_page)
     expect run_command("missing") == refusal("missing: no such file or folder")
-    expect run_command("orphan") == refusal("orphan: line 4: nothing reveals lost.js")
-    expect run_command("page --connections page")
-      == refusal("page: line 1: unknown column \"file\"")
-    expect run_command("page --connections {each("moon", "mostly_near")}")
+    expect run_command("orphan.csv") == refusal("orphan.csv: line 4: nothing reveals lost.js")
+    expect run_command("page.csv --connections page.csv")
+      == refusal("page.csv: line 1: unknown column \"file\"")
+    expect run_command("page.csv --connections mix.csv")
       == refusal("a visit could take over 1,000,000,000 ms, which is too long to simulate")
-    expect run_command("page --visitors 0").exit_code == 2
+    expect run_command("page.csv --visitors 0").exit_code == 2
   })
 }
 
@@ -144,9 +145,8 @@ test "a damaged page is refused or reported on" (position: u16, new_byte: u8?) {
 
 test "a measured mix that takes turns between phones and offices keeps its phones" with scenarios {
   rows = "phone,1,80,80,100,100,4,4\noffice,1,800,800,10,10,1,1\n".repeat(40)
-  with_tool(() => {
-    write_file("measured", mix_header + rows)
-    output = run_command("page --connections measured --visitors 40").stdout
+  with_files(small_page, mix_header + rows, () => {
+    output = run_command("page.csv --connections mix.csv --visitors 40").stdout
     expect output.contains("4x slowdown, usable at 398")
   })
 }
@@ -166,12 +166,6 @@ const shop = """
 
 const ten_visitors = "--connections mix.csv --visitors 10"
 
-// The slowest tenth of `ten_visitors` is one phone.
-fn with_page(page: Str, scene: fn()) {
-  mix = mix_header + "office,9,20000,20000,20,20,1,1\nphone,1,800,800,200,200,4,4\n"
-  scenarios.run(main, autostart: false, files: [("page.csv", page), ("mix.csv", mix[..])], scene)
-}
-
 // Returns the rows of a report's table of steps, and its list of what to ship.
 fn advice_in(report: Str) -> Text {
   (_, some(rest)) = report.cut_text("median  change\n") else panic("there are steps")
@@ -179,7 +173,7 @@ fn advice_in(report: Str) -> Text {
 }
 
 test "lists what to ship in the page's order, with each file once" with scenarios {
-  with_page(shop, () => {
+  with_files(shop, one_phone, () => {
     expect advice_in(run_command("page.csv {ten_visitors}").stdout) == """
                       2,490           243  as it is today
            1          2,000   490     219  app.js: fetch early, high priority
@@ -208,7 +202,7 @@ test "changes only what may_change allows" with scenarios {
     hero.jpg,image,27000,5,list.json,yes,low,no,priority
     ads.js,script,34000,50,index.html,no,normal,no,nothing
     """
-  with_page(page, () => {
+  with_files(page, one_phone, () => {
     result = run_command("page.csv {ten_visitors} --check")
     expect result.exit_code == 0 and result.stderr == ""
     expect advice_in(result.stdout) == """
@@ -227,7 +221,8 @@ test "changes only what may_change allows" with scenarios {
 }
 
 test "another word in may_change is bad input, even for the document" with scenarios {
-  with_page("{long_header},may_change\nindex.html,document,10000,5,,yes,high,no,maybe", () => {
+  page = "{long_header},may_change\nindex.html,document,10000,5,,yes,high,no,maybe"
+  with_files(page, one_phone, () => {
     expect run_command("page.csv") == refusal(
       "page.csv: line 2: may_change: must be one of the allowed values "
         + "(both, priority, early, nothing)"
@@ -245,7 +240,7 @@ const tiles = """
   """
 
 test "a change to several files isn't tried if it would break --max-early" with scenarios {
-  with_page(tiles, () => {
+  with_files(tiles, one_phone, () => {
     expect advice_in(run_command("page.csv {ten_visitors} --max-early 2").stdout) == """
                       1,178           120  as it is today
            1          1,111    67     117  tile-3.jpg: fetch early, low priority
@@ -277,7 +272,7 @@ test "a page that's over --max-early gets steps that make no file early" with sc
     hero.jpg,image,19000,5,list.json,yes,low,no,
     ads.js,script,53000,50,index.html,no,normal,yes,
     """
-  with_page(page, () => {
+  with_files(page, one_phone, () => {
     expect advice_in(run_command("page.csv {ten_visitors} --max-early 0").stdout) == """
                       2,430           238  as it is today
            1          2,170   260     226  app.js: high priority
@@ -296,7 +291,7 @@ test "a page that's over --max-early gets steps that make no file early" with sc
 }
 
 test "--max-early takes any whole number from 0" with scenarios {
-  with_page(shop, () => {
+  with_files(shop, one_phone, () => {
     command = "page.csv {ten_visitors}"
     expect run_command("{command} --max-early {Int.max_value()}") == run_command(command)
     result = run_command("{command} --max-early {each("-1", "1.5", "few")}")
@@ -305,7 +300,7 @@ test "--max-early takes any whole number from 0" with scenarios {
 }
 
 test "at --max-early, swaps one early fetch for another" with scenarios {
-  with_page(shop, () => {
+  with_files(shop, one_phone, () => {
     result = run_command("page.csv {ten_visitors} --max-early 1 --check")
     expect result.exit_code == 0 and result.stderr == ""
     expect advice_in(result.stdout) == """
@@ -339,7 +334,7 @@ const shipped_shop = """
   """
 
 test "the saved page's times today are the report's changed ones" with scenarios {
-  with_page(shop, () => {
+  with_files(shop, one_phone, () => {
     (path, options) = (each("new.csv", "page.csv"), "{ten_visitors} --max-early 1")
     first = run_command("page.csv {options} --check")
     expect run_command("page.csv {options} --check --save {path}") == first
@@ -355,15 +350,22 @@ test "the saved page's times today are the report's changed ones" with scenarios
 }
 
 test "bad input saves nothing" with scenarios {
-  with_tool(() => {
-    input = each("orphan", "page --connections moon", "page --max-early -1", "page --trim -1")
+  with_files(small_page, moon, () => {
+    write_file("orphan.csv", orphan_page)
+    input = each(
+      "orphan.csv",
+      "page.csv --connections mix.csv",
+      "page.csv --max-early -1",
+      "page.csv --trim -1",
+    )
     expect run_command("{input} --save new").exit_code == 2 and read_file("new") is none
-    expect run_command("{input} --save page").exit_code == 2 and read_file("page") == small_page
+    expect run_command("{input} --save page.csv").exit_code == 2
+      and read_file("page.csv") == small_page
   })
 }
 
 test "a failed save names its path, after the whole report" with scenarios {
-  with_page(tiles, () => {
+  with_files(tiles, one_phone, () => {
     command = "page.csv {ten_visitors} --max-early 4"
     expect run_command("{command} --save missing/new.csv") == CommandResult {
       exit_code: 3,
@@ -374,7 +376,7 @@ test "a failed save names its path, after the whole report" with scenarios {
 }
 
 test "a full disk leaves the page intact" with scenarios {
-  with_page(shop, () => {
+  with_files(shop, one_phone, () => {
     scenarios.set_disk_fault(:full)
     result = run_command("page.csv {ten_visitors} --save page.csv")
     expect result.exit_code == 3 and result.stderr.contains("page.csv")
@@ -383,11 +385,15 @@ test "a full disk leaves the page intact" with scenarios {
 }
 
 test "a crash or a failing disk leaves the old page or the new one" with scenarios {
-  with_tool(() => scenarios.check_all_or_nothing("page --connections mix --visitors 2 --save page"))
+  with_files(
+    small_page,
+    small_mix,
+    () => scenarios.check_all_or_nothing("{small_run} --save page.csv"),
+  )
 }
 
 test "--trim takes any whole number from 0" with scenarios {
-  with_page(shop, () => {
+  with_files(shop, one_phone, () => {
     command = "page.csv {ten_visitors}"
     expect advice_in(run_command("{command} --trim {Int.max_value()}").stdout).ends_with("""
       What to ship
@@ -400,8 +406,8 @@ test "--trim takes any whole number from 0" with scenarios {
 }
 
 test "--trim changes nothing if there are no steps, or nothing is left out" with scenarios {
-  with_tool(() => {
-    command = "page --connections mix --visitors 10 --min-gain {each(10, 121)}"
+  with_files(small_page, small_mix, () => {
+    command = "page.csv {ten_visitors} --min-gain {each(10, 121)}"
     expect run_command("{command} --trim 119") == run_command(command)
   })
 }
@@ -409,13 +415,8 @@ test "--trim changes nothing if there are no steps, or nothing is left out" with
 const twenty_visitors = "--connections mix.csv --visitors 20"
 
 // The slowest tenth of `twenty_visitors` is two phones, so its average can end in a half.
-fn with_two_phones(page: Str, scene: fn()) {
-  with_page(page, () => {
-    phones = "phone,1,1000,1000,150,150,3,3\nold phone,1,800,800,200,200,4,4\n"
-    write_file("mix.csv", mix_header + "office,18,20000,20000,20,20,1,1\n" + phones)
-    scene()
-  })
-}
+const two_phones = mix_header
+  + "office,18,20000,20000,20,20,1,1\nphone,1,1000,1000,150,150,3,3\nold phone,1,800,800,200,200,4,4\n"
 
 test "--trim 0 leaves out a file that later steps made useless, and keeps its step" with scenarios {
   page = """
@@ -428,7 +429,7 @@ test "--trim 0 leaves out a file that later steps made useless, and keeps its st
     ads.js,script,30000,60,index.html,no,normal,no
     chat.js,script,50000,40,app.js,no,normal,no
     """
-  with_two_phones(page, () => {
+  with_files(page, two_phones, () => {
     expect advice_in(run_command("page.csv {twenty_visitors} --trim 0").stdout) == """
                       3,200           304  as it is today
            1          2,490   710     260  hero.jpg: fetch early
@@ -461,7 +462,7 @@ test "--trim compares averages before rounding" with scenarios {
     ads.js,script,100000,20,index.html,no,normal,yes
     chat.js,script,20000,40,app.js,no,normal,no
     """
-  with_two_phones(page, () => {
+  with_files(page, two_phones, () => {
     // The last step reaches 1,971, and without site.css it's 2,017.5.
     command = "page.csv {twenty_visitors}"
     expect run_command("{command} --trim 46") == run_command(command)
@@ -561,7 +562,7 @@ test "the shorter list is what's reported as changed, checked and saved" with sc
     Every visit matches the plain version tick for tick, today and after each step.
 
     """
-  with_two_phones(page, () => {
+  with_files(page, two_phones, () => {
     expect run_command("page.csv {twenty_visitors} --trim 200 --save new.csv --check")
       == CommandResult { stdout: expected }
     again = run_command("new.csv {twenty_visitors} --min-gain 1000 --trim 200").stdout
@@ -581,7 +582,7 @@ test "--trim is what's given up in all, and works after a swap" with scenarios {
     ads.js,script,60000,20,index.html,no,normal,no
     chat.js,script,80000,40,index.html,no,normal,no
     """
-  with_two_phones(page, () => {
+  with_files(page, two_phones, () => {
     expect advice_in(run_command("page.csv {twenty_visitors} --max-early 1 --trim 10").stdout)
       .ends_with("""
         What to ship
@@ -606,7 +607,7 @@ test "an empty list is still reported as changed" with scenarios {
     ads.js,script,30000,60,index.html,no,normal,no
     chat.js,script,50000,20,app.js,no,normal,no
     """
-  with_two_phones(page, () => {
+  with_files(page, two_phones, () => {
     output = run_command("page.csv {twenty_visitors} --trim 1000").stdout
     expect output.contains("changed      267  267     267  267  267  3,500    3,500\n")
     expect output.contains("after the changes, on average\n  round trips           700\n")
@@ -622,29 +623,22 @@ test "an empty list is still reported as changed" with scenarios {
   })
 }
 
-// As `with_page`, but the phone has half the bandwidth.
-fn with_slower_phone(page: Str, scene: fn()) {
-  with_page(page, () => {
-    write_file(
-      "mix.csv",
-      mix_header + "office,9,20000,20000,20,20,1,1\nphone,1,400,400,200,200,4,4\n",
-    )
-    scene()
-  })
+// Every row has the same cell in the last column.
+fn page_with_column(name: Str, cell: Str) -> Text {
+  """
+    file,kind,bytes,cost_ms,revealed_by,needed,"{name}"
+    index.html,document,9000,10,,yes,{cell}
+    app.js,script,20000,30,index.html,yes,{cell}
+    hero.jpg,image,12000,8,app.js,yes,{cell}
+
+    """
 }
 
-const locked_rows = """
-  index.html,document,9000,10,,yes,nothing
-  app.js,script,20000,30,index.html,yes,nothing
-  hero.jpg,image,12000,8,app.js,yes,nothing
-
-  """
-
 test "a line break in a column's name is refused and shown, and nothing is saved" with scenarios {
-  (name, shown) = each(("may_change\n", `may_change\x0a`), ("\r\nearly", `\x0d\x0aearly`))
-  rows = if name.contains("early") { locked_rows.replace("nothing", "no") } else { locked_rows }
-  page = "{page_header.trim()},\"{name}\"\n{rows}"
-  with_page(page, () => {
+  (name, cell, shown) =
+    each(("may_change\n", "nothing", `may_change\x0a`), ("\r\nearly", "no", `\x0d\x0aearly`))
+  page = page_with_column(name, cell)
+  with_files(page, one_phone, () => {
     expect run_command("page.csv {ten_visitors} --check --max-early 1 --save page.csv")
       == refusal("page.csv: line 1: unknown column \"{shown}\"")
     expect read_file("page.csv") == page
@@ -652,19 +646,21 @@ test "a line break in a column's name is refused and shown, and nothing is saved
 }
 
 test "spaces and tabs around a column's name are padding" with scenarios {
-  with_slower_phone("{page_header.trim()},\" may_change\t\"\n{locked_rows}", () => {
+  with_files(page_with_column(" may_change\t", "nothing"), slower_phone, () => {
     output = run_command("page.csv {ten_visitors}").stdout
     expect output.contains("today      125  125     125  125  125  1,612    1,612\n")
     expect output.contains("No change is recommended.")
   })
 }
 
+fn remove_file(name: Str) { main_host().run_function(() => io.remove("./{name}")) }
+
 type Alias = itself | dots | symlink | linked_folder | hard_link
 
 // Returns this kind of name for a file in the working folder.
 fn Alias.make(self, name: Str) -> Text {
+  remove_file("link")
   main_host().run_function(() => {
-    io.remove("link")
     match self {
       :itself => {}
       :dots => io.make_folders("sub")
@@ -686,20 +682,18 @@ type Edit = touch | append | same_size | empty | not_text | replace | remove
 
 fn Edit.make(self) {
   main_host().run_function(() => match self {
-    :touch => io.open_to_write("page").write_at(0, small_page)
-    :append => io.append_lines("page", "new.js,script,1,1,index,yes\n")
-    :same_size => io.open_to_write("page").write_at(0, small_page.replace("500", "600"))
-    :empty => io.open_to_write("page").resize(0)
-    :not_text => io.open_to_write("page").write_at(0, [255])
+    :touch => io.open_to_write("page.csv").write_at(0, small_page)
+    :append => io.append_lines("page.csv", "new.js,script,1,1,index,yes\n")
+    :same_size => io.open_to_write("page.csv").write_at(0, small_page.replace("500", "600"))
+    :empty => io.open_to_write("page.csv").resize(0)
+    :not_text => io.open_to_write("page.csv").write_at(0, [255])
     :replace => {
       io.save("draft", small_page.replace("500", "600"))
-      io.rename("draft", "page")
+      io.rename("draft", "page.csv")
     }
-    :remove => io.remove("page")
+    :remove => io.remove("page.csv")
   })
 }
-
-const small_run = "page --connections mix --visitors 2"
 
 const shipped_small_page = """
   {long_header},may_change
@@ -718,7 +712,7 @@ fn at_each_moment(
   report = run_command(small_run).stdout
   var moments = 0
   for operation in 1..100 {
-    write_file("page", small_page)
+    write_file("page.csv", small_page)
     path = prepare()
     (result, was_in_time) = sim.pause_at_file_operation(
       operation,
@@ -743,26 +737,27 @@ fn at_each_moment(
 
 test "a save never replaces an edit to the page, under any name" with scenarios {
   (alias, change) = (each(Alias.all), each(Edit.all))
-  with_tool(() => {
+  with_files(small_page, small_mix, () => {
     change.make()
-    edited = read_file_bytes("page")
-    write_file("page", small_page)
+    edited = read_file_bytes("page.csv")
+    write_file("page.csv", small_page)
     at_each_moment(
-      () => alias.make("page"),
+      () => alias.make("page.csv"),
       () => change.make(),
       (path, result) => {
         // A hard link still holds what was read if the page's own name goes to another file, or
         // none.
         if change is :touch or (alias is :hard_link and change is :replace | :remove) {
           expect result.exit_code == 0 and result.stderr == ""
-          expect read_file(if alias is :hard_link { "link" } else { "page" }) == shipped_small_page
+          expect read_file(if alias is :hard_link { "link" } else { "page.csv" })
+            == shipped_small_page
         } else {
           expect result.exit_code == 3
           expect result.stderr
             == "slowload: the page wasn't saved: {path}: it changed during the run\n"
         }
 
-        if change is not :touch { expect read_file_bytes("page") == edited }
+        if change is not :touch { expect read_file_bytes("page.csv") == edited }
       },
     )
   })
@@ -770,30 +765,39 @@ test "a save never replaces an edit to the page, under any name" with scenarios 
 
 test "any other file is replaced, whatever becomes of it or the page" with scenarios {
   change = each(Edit.all)
-  with_tool(() => {
+  with_files(small_page, small_mix, () => {
     at_each_moment(
-      () => Alias.itself.make("link"),
+      () => {
+        remove_file("other.csv")
+        "other.csv"
+      },
       () => {
         change.make()
-        write_file("link", "something else")
+        write_file("other.csv", "something else")
       },
       (_, result) => {
-        expect result.exit_code == 0 and read_file("link") == shipped_small_page
+        expect result.exit_code == 0 and read_file("other.csv") == shipped_small_page
       },
     )
   })
 }
 
 test "of two runs that save one page at once, neither undoes the other" with scenarios {
-  with_page(shop, () => {
+  with_files(shop, one_phone, () => {
     command = "page.csv {ten_visitors} --save page.csv --max-early"
     scenarios.check_concurrent("{command} 1", "{command} 2", busy: ["changed during the run"])
   })
 }
 
 test "a page that's left alone is saved over itself" with scenarios {
-  rows = locked_rows.replace("nothing", "normal,no")
-  with_slower_phone("{long_header}\n{rows}", () => {
+  page = """
+    {long_header}
+    index.html,document,9000,10,,yes,normal,no
+    app.js,script,20000,30,index.html,yes,normal,no
+    hero.jpg,image,12000,8,app.js,yes,normal,no
+
+    """
+  with_files(page, slower_phone, () => {
     report = run_command("page.csv {ten_visitors}")
     expect run_command("page.csv {ten_visitors} --save page.csv") == report
     expect advice_in(report.stdout) == """
@@ -812,11 +816,10 @@ test "a page that's left alone is saved over itself" with scenarios {
 }
 
 test "--save doesn't replace the mix" with scenarios {
-  with_slower_phone(shop, () => {
-    mix = read_file("mix.csv")
+  with_files(shop, slower_phone, () => {
     expect run_command("page.csv {ten_visitors} --save ./mix.csv")
       == refusal("--save: ./mix.csv is the mix of connections")
-    expect read_file("mix.csv") == mix
+    expect read_file("mix.csv") == slower_phone
   })
 }
 
@@ -824,23 +827,24 @@ fn read_through_links(path: Str) -> Text {
   main_host().run_function(() => io.read_text(system.any_path(path)))
 }
 
-test "nor by any other name or link, and that's refused before the visitors are drawn"
+test "no name or link lets --save replace the mix, and that's refused before the visitors are drawn"
     with scenarios {
   (alias, is_mix_aliased) = (each(Alias.all), each(true, false))
-  with_tool(() => {
-    // Drawing from `moon` would lead to another refusal.
-    name = each("mix", "moon")
-    (before, other_name) = (read_file(name), alias.make(name))
-    (mix, path) = if is_mix_aliased { (other_name[..], name) } else { (name, other_name[..]) }
-    expect run_command("page --connections {mix} --save {path}")
+
+  // Drawing from `moon` would lead to another refusal.
+  mix = each(small_mix, moon)
+  with_files(small_page, mix, () => {
+    (name, other_name) = ("mix.csv", alias.make("mix.csv"))
+    (source, path) = if is_mix_aliased { (other_name[..], name) } else { (name, other_name[..]) }
+    expect run_command("page.csv --connections {source} --save {path}")
       == refusal("--save: {path} is the mix of connections")
-    expect read_file(name) == before and read_through_links(path) == before
+    expect read_file(name) == mix and read_through_links(path) == mix
   })
 }
 
 test "a copy of the mix is just another file" with scenarios {
-  with_tool(() => {
-    write_file("copy", read_file("mix") else panic("there's a mix"))
+  with_files(small_page, small_mix, () => {
+    write_file("copy", small_mix)
     expect run_command("{small_run} --save copy").exit_code == 0
     expect read_file("copy") == shipped_small_page
   })
@@ -848,27 +852,29 @@ test "a copy of the mix is just another file" with scenarios {
 
 test "the mix isn't replaced if it only comes to be at the path during the search" with scenarios {
   is_moved = each(true, false)
-  with_tool(() => {
-    mix = read_file("mix") else panic("there's a mix")
-
+  with_files(small_page, small_mix, () => {
     // The first operation that's too late for the refusal as bad input ends the test.
     var operation = 0
     loop {
       operation += 1
-      write_file("mix", mix)
+      write_file("mix.csv", small_mix)
       (result, _) = sim.pause_at_file_operation(
         operation,
         1m,
         () => run_command("{small_run} --save new"),
         _ => {
           main_host().run_function(() => {
-            if is_moved { io.rename("mix", "new") } else { file_details.make_symlink("mix", "new") }
+            if is_moved {
+              io.rename("mix.csv", "new")
+            } else {
+              file_details.make_symlink("mix.csv", "new")
+            }
           })
         },
       )
 
-      expect read_through_links("new") == mix and result.exit_code is 2 | 3
-      main_host().run_function(() => io.remove("new"))
+      expect read_through_links("new") == small_mix and result.exit_code is 2 | 3
+      remove_file("new")
       if result.exit_code == 3 {
         expect result.stderr
           == "slowload: the page wasn't saved: new: it's the mix of connections\n"
@@ -960,13 +966,13 @@ test "an empty file takes its tick, and its share of that tick's bandwidth" with
     Every visit matches the plain version tick for tick, today and after each step.
 
     """
-  with_slower_phone(page, () => {
+  with_files(page, slower_phone, () => {
     expect run_command("page.csv {ten_visitors} --check") == CommandResult { stdout: expected }
   })
 }
 
 test "more than ten million visitors are refused at once, with the range" with scenarios {
-  with_tool(() => {
+  with_files(small_page, small_mix, () => {
     // The page is never looked for.
     expect run_command("missing --visitors {each(10_000_001, 1_000_000_000, 0)}")
       == refusal("--visitors must be 1 to 10000000 (see --help)")
