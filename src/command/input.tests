@@ -23,6 +23,28 @@ test "bad input exits with 2, and says where" with scenarios {
   })
 }
 
+test "a file has to be listed below the one that reveals it" with scenarios {
+  page = """
+    file,kind,bytes,cost_ms,revealed_by,needed
+    index.html,document,9000,10,,yes
+    hero.jpg,image,12000,8,app.js,yes
+    app.js,script,20000,30,index.html,yes
+
+    """
+  with_files(page, small_mix, () => {
+    expect run_command("page.csv")
+      == refusal("page.csv: line 3: app.js reveals hero.jpg, and has to be listed above it")
+  })
+}
+
+test "a range in the mix can't be backward" with scenarios {
+  page = "file,kind,bytes,cost_ms,revealed_by,needed\nindex.html,document,9000,10,,yes\n"
+  with_files(page, mix_header + "phone,1,900,400,200,200,4,4\n", () => {
+    expect run_command("page.csv --connections mix.csv")
+      == refusal("mix.csv: line 2: min_kbps is above max_kbps")
+  })
+}
+
 test "more than ten million visitors are refused at once, with the range" with scenarios {
   with_files(small_page, small_mix, () => {
     // The page is never looked for.

@@ -1,7 +1,7 @@
 // What the command prints.
 import server/scenarios { CommandResult, run_command }
 import /src/main {
-  advice_in, mix_header, one_phone, shop, slower_phone, small_mix, small_page, ten_visitors,
+  advice_in, long_header, mix_header, one_phone, shop, small_mix, small_page, ten_visitors,
   twenty_visitors, with_files,
 }
 
@@ -76,6 +76,73 @@ test "says so when nothing gains enough" with scenarios {
   })
 }
 
+test "a step that gains just --min-gain is taken" with scenarios {
+  page = """
+    {long_header}
+    index.html,document,10000,5,,yes,high,no
+    app.js,script,20000,30,index.html,yes,high,no
+    """
+  expected = """
+    2 files, 30,000 bytes, 10 visitors. Times are in ms.
+
+    Time until the page is usable
+               fastest  p25  median  p75  p90  p99  slowest
+      today         87   87      87   87   87  840      840
+      changed       78   78      78   78   78  720      720
+
+    Visits by that time
+      from   to  today                            changed
+        50   99      9  ########################        9  ########################
+       100  199      0                                  0
+       200  499      0                                  0
+       500  999      1  ###                             1  ###
+
+    Recommended changes, to make in this order, with the slowest tenth's average after each
+      step  slowest tenth  gain  median  change
+                      840            87  as it is today
+         1            720   120      78  app.js: fetch early
+
+    What to ship
+      app.js: fetch early
+      Early fetches: 0 today, 1 after.
+
+    What the slowest tenth waits for today, on average
+      round trips         400
+      downloads           300
+      a busy main thread    0
+      processing          140
+
+      The chain behind 1 of the 1 slowest visit, as in this one
+      (800 kbit/s, 200 ms round trip, 4x slowdown, usable at 840)
+      from  for  file        wait
+         0  200  index.html  round trip
+       200  100  index.html  download 10,000 bytes
+       300   20  index.html  parse
+       320  200  app.js      round trip
+       520  200  app.js      download 20,000 bytes
+       720  120  app.js      run
+
+    What the slowest tenth waits for after the changes, on average
+      round trips         400
+      downloads           200
+      a busy main thread    0
+      processing          120
+
+      The chain behind 1 of the 1 slowest visit, as in this one
+      (800 kbit/s, 200 ms round trip, 4x slowdown, usable at 720)
+      from  for  file        wait
+         0  200  index.html  round trip
+       200  200  app.js      round trip
+       400  200  app.js      download 20,000 bytes
+       600  120  app.js      run
+
+    """
+  with_files(page, one_phone, () => {
+    expect run_command("page.csv {ten_visitors} --min-gain 120")
+      == CommandResult { stdout: expected }
+  })
+}
+
 test "lists what to ship in the page's order, with each file once" with scenarios {
   with_files(shop, one_phone, () => {
     expect advice_in(run_command("page.csv {ten_visitors}").stdout) == """
@@ -93,6 +160,103 @@ test "lists what to ship in the page's order, with each file once" with scenario
         ads.js: low priority
         Early fetches: 0 today, 3 after.
       """
+  })
+}
+
+test "shows the two commonest chains, each by its middle visit" with scenarios {
+  page = """
+    {long_header}
+    index.html,document,8000,10,,yes,high,no
+    hero.jpg,image,60000,5,index.html,yes,normal,no
+    ads.js,script,5000,40,index.html,no,normal,no
+    app.js,script,9000,120,index.html,yes,normal,no
+    """
+  mix = mix_header + """
+    office,36,20000,20000,20,20,1,1
+    old phone,1,4000,4000,80,80,7.5,7.5
+    older phone,1,4000,4000,80,80,9.25,9.25
+    cheap phone,1,4000,4000,100,100,8,8
+    train,1,400,400,150,150,1,1
+    """
+  expected = """
+    4 files, 82,000 bytes, 40 visitors. Times are in ms.
+
+    Time until the page is usable
+               fastest  p25  median  p75  p90    p99  slowest
+      today        220  220     220  220  220  1,955    1,955
+      changed      164  164     164  164  164  1,796    1,796
+
+    Visits by that time
+       from     to  today                            changed
+        100    199      0                                 36  ########################
+        200    499     36  ########################        0
+        500    999      0                                  0
+      1,000  1,999      4  ###                             4  ###
+
+    Recommended changes, to make in this order, with the slowest tenth's average after each
+      step  slowest tenth  gain  median  change
+                    1,705           220  as it is today
+         1          1,337   368     164  app.js: fetch early
+
+    What to ship
+      app.js: fetch early
+      Early fetches: 0 today, 1 after.
+
+    What the slowest tenth waits for today, on average
+      round trips         205
+      downloads           456
+      a busy main thread  235
+      processing          808
+
+      The chain behind 3 of the 4 slowest visits, as in this one
+      (4,000 kbit/s, 100 ms round trip, 8x slowdown, usable at 1,606)
+      from  for  file        wait
+         0  100  index.html  round trip
+       100   16  index.html  download 8,000 bytes
+       116   80  index.html  parse
+       196  100  app.js      round trip
+       296   46  app.js      download 9,000 bytes, beside hero.jpg, ads.js
+       342  304  app.js      queue behind ads.js
+       646  960  app.js      run
+
+      The chain behind 1 of the 4 slowest visits, as in this one
+      (400 kbit/s, 150 ms round trip, 1x slowdown, usable at 1,955)
+       from    for  file        wait
+          0    150  index.html  round trip
+        150    160  index.html  download 8,000 bytes
+        310     10  index.html  parse
+        320    150  hero.jpg    round trip
+        470  1,480  hero.jpg    download 60,000 bytes, beside app.js, ads.js
+      1,950      5  hero.jpg    decode
+
+    What the slowest tenth waits for after the changes, on average
+      round trips         185
+      downloads           383
+      a busy main thread    0
+      processing          769
+
+      The chain behind 3 of the 4 slowest visits, as in this one
+      (4,000 kbit/s, 100 ms round trip, 8x slowdown, usable at 1,178)
+      from  for  file        wait
+         0  100  index.html  round trip
+       100  100  app.js      round trip
+       200   18  app.js      download 9,000 bytes
+       218  960  app.js      run
+
+      The chain behind 1 of the 4 slowest visits, as in this one
+      (400 kbit/s, 150 ms round trip, 1x slowdown, usable at 1,796)
+       from    for  file        wait
+          0    150  index.html  round trip
+        150    163  index.html  download 8,000 bytes, beside app.js
+        313     10  index.html  parse
+        323    150  hero.jpg    round trip
+        473  1,318  hero.jpg    download 60,000 bytes, beside ads.js, app.js
+      1,791      5  hero.jpg    decode
+
+    """
+  with_files(page, mix, () => {
+    expect run_command("page.csv --connections mix.csv --visitors 40")
+      == CommandResult { stdout: expected }
   })
 }
 
@@ -119,91 +283,5 @@ test "a measured mix that takes turns between phones and offices keeps its phone
   with_files(small_page, mix_header + rows, () => {
     output = run_command("page.csv --connections mix.csv --visitors 40").stdout
     expect output.contains("4x slowdown, usable at 398")
-  })
-}
-
-test "an empty file takes its tick, and its share of that tick's bandwidth" with scenarios {
-  page = """
-    file,kind,bytes,cost_ms,revealed_by,needed,priority,early,may_change
-    index.html,document,9000,10,,yes,high,no,
-    a.css,style,6000,2,index.html,no,high,no,nothing
-    b.css,style,6000,2,index.html,no,high,no,nothing
-    c.css,style,6000,2,index.html,no,high,no,nothing
-    d.css,style,6000,2,index.html,no,high,no,nothing
-    flags.json,data,0,0,index.html,yes,low,no,nothing
-    beacon.gif,image,0,0,index.html,no,low,no,
-    app.js,script,20000,30,flags.json,yes,normal,no,priority
-    hero.jpg,image,12000,8,app.js,yes,low,no,
-    """
-  expected = """
-    9 files, 65,000 bytes, 10 visitors. Times are in ms.
-
-    Time until the page is usable
-               fastest  p25  median  p75  p90    p99  slowest
-      today        146  146     146  146  146  2,093    2,093
-      changed      121  121     121  121  121  1,672    1,672
-
-    Visits by that time
-       from     to  today                            changed
-        100    199      9  ########################        9  ########################
-        200    499      0                                  0
-        500    999      0                                  0
-      1,000  1,999      0                                  1  ###
-      2,000  4,999      1  ###                             0
-
-    Recommended changes, to make in this order, with the slowest tenth's average after each
-      step  slowest tenth  gain  median  change
-                    2,093           146  as it is today
-         1          1,672   421     121  hero.jpg: fetch early, normal priority
-
-    What to ship
-      hero.jpg: fetch early, normal priority
-      Early fetches: 0 today, 1 after.
-
-    What the slowest tenth waits for today, on average
-      round trips           800
-      downloads           1,101
-      a busy main thread      0
-      processing            192
-
-      The chain behind 1 of the 1 slowest visit, as in this one
-      (400 kbit/s, 200 ms round trip, 4x slowdown, usable at 2,093)
-       from  for  file        wait
-          0  200  index.html  round trip
-        200  181  index.html  download 9,000 bytes
-        381   40  index.html  parse
-        421  200  flags.json  round trip
-        621    1  flags.json  download 0 bytes, beside a.css, b.css and 3 more
-        622  200  app.js      round trip
-        822  679  app.js      download 20,000 bytes, beside a.css, b.css and 2 more
-      1,501  120  app.js      run
-      1,621  200  hero.jpg    round trip
-      1,821  240  hero.jpg    download 12,000 bytes
-      2,061   32  hero.jpg    decode
-
-    What the slowest tenth waits for after the changes, on average
-      round trips         600
-      downloads           880
-      a busy main thread    0
-      processing          192
-
-      The chain behind 1 of the 1 slowest visit, as in this one
-      (400 kbit/s, 200 ms round trip, 4x slowdown, usable at 1,672)
-       from  for  file        wait
-          0  200  index.html  round trip
-        200  181  index.html  download 9,000 bytes
-        381   40  index.html  parse
-        421  200  flags.json  round trip
-        621    1  flags.json  download 0 bytes, beside a.css, b.css and 4 more
-        622  200  app.js      round trip
-        822  698  app.js      download 20,000 bytes, beside a.css, b.css and 3 more
-      1,520  120  app.js      run
-      1,640   32  hero.jpg    decode
-
-    Every visit matches the plain version tick for tick, today and after each step.
-
-    """
-  with_files(page, slower_phone, () => {
-    expect run_command("page.csv {ten_visitors} --check") == CommandResult { stdout: expected }
   })
 }

@@ -58,6 +58,84 @@ test "a page that's left alone is saved over itself" with scenarios {
   })
 }
 
+test "--save /dev/stdout prints the page in its saved layout, and then the report" with scenarios {
+  page = "needed, file, kind, bytes, cost_ms, revealed_by\r\n"
+    + "yes, index.html, document, 9000, 10,\r\n"
+    + "no, app.js, script, 20000, 30, index.html\r\n"
+    + "yes,\"hero,2x.jpg\", image, 12000, 8, app.js\r\n"
+  expected = """
+    file,kind,bytes,cost_ms,revealed_by,needed,priority,early,may_change
+    index.html,document,9000,10,,yes,normal,no,both
+    app.js,script,20000,30,index.html,no,high,yes,both
+    "hero,2x.jpg",image,12000,8,app.js,yes,low,yes,both
+    3 files, 41,000 bytes, 10 visitors. Times are in ms.
+
+    Time until the page is usable
+               fastest  p25  median  p75  p90    p99  slowest
+      today        125  125     125  125  125  1,202    1,202
+      changed       87   87      87   87   87    765      765
+
+    Visits by that time
+       from     to  today                            changed
+         50     99      0                                  9  ########################
+        100    199      9  ########################        0
+        200    499      0                                  0
+        500    999      0                                  1  ###
+      1,000  1,999      1  ###                             0
+
+    Recommended changes, to make in this order, with the slowest tenth's average after each
+      step  slowest tenth  gain  median  change
+                    1,202           125  as it is today
+         1            882   320     100  hero,2x.jpg: fetch early
+         2            802    80      88  app.js: fetch early, high priority
+         3            765    37      87  hero,2x.jpg: low priority
+
+    What to ship
+      app.js: fetch early, high priority
+      hero,2x.jpg: fetch early, low priority
+      Early fetches: 0 today, 2 after.
+
+    What the slowest tenth waits for today, on average
+      round trips         600
+      downloads           410
+      a busy main thread    0
+      processing          192
+
+      The chain behind 1 of the 1 slowest visit, as in this one
+      (800 kbit/s, 200 ms round trip, 4x slowdown, usable at 1,202)
+       from  for  file         wait
+          0  200  index.html   round trip
+        200   90  index.html   download 9,000 bytes
+        290   40  index.html   parse
+        330  200  app.js       round trip
+        530  200  app.js       download 20,000 bytes
+        730  120  app.js       run
+        850  200  hero,2x.jpg  round trip
+      1,050  120  hero,2x.jpg  download 12,000 bytes
+      1,170   32  hero,2x.jpg  decode
+
+    What the slowest tenth waits for after the changes, on average
+      round trips         400
+      downloads           213
+      a busy main thread    0
+      processing          152
+
+      The chain behind 1 of the 1 slowest visit, as in this one
+      (800 kbit/s, 200 ms round trip, 4x slowdown, usable at 765)
+      from  for  file         wait
+         0  200  index.html   round trip
+       200  200  app.js       round trip
+       400  213  app.js       download 20,000 bytes, beside hero,2x.jpg
+       613  120  app.js       run
+       733   32  hero,2x.jpg  decode
+
+    """
+  with_files(page, one_phone, () => {
+    expect run_command("page.csv {ten_visitors} --save /dev/stdout")
+      == CommandResult { stdout: expected }
+  })
+}
+
 test "bad input saves nothing" with scenarios {
   with_files(small_page, moon, () => {
     write_file("orphan.csv", orphan_page)

@@ -114,6 +114,76 @@ test "--trim is what's given up in all, and works after a swap" with scenarios {
   })
 }
 
+test "half of a swap that gains nothing stays on the list, to keep to --max-early" with scenarios {
+  page = """
+    {long_header}
+    index.html,document,1000,20,,yes,high,no
+    banner.jpg,image,5000,20,index.html,no,low,yes
+    app.js,script,2000,10,index.html,yes,high,no
+    """
+  mix = mix_header + "office,9,20000,20000,5,5,1,1\nphone,1,400,400,20,20,4,4\n"
+  expected = """
+    3 files, 8,000 bytes, 10 visitors. Times are in ms.
+
+    Time until the page is usable
+               fastest  p25  median  p75  p90  p99  slowest
+      today         42   42      42   42   42  221      221
+      changed       36   36      36   36   36  161      161
+
+    Visits by that time
+      from   to  today                            changed
+        20   49      9  ########################        9  ########################
+        50   99      0                                  0
+       100  199      0                                  1  ###
+       200  499      1  ###                             0
+
+    Recommended changes, to make in this order, with the slowest tenth's average after each
+      step  slowest tenth  gain  median  change
+                      221            42  as it is today
+         1            161    60      36  banner.jpg: stop fetching early; app.js: fetch early
+
+    What to ship
+      banner.jpg: stop fetching early
+      app.js: fetch early
+      Early fetches: 1 today, 1 after.
+
+    What the slowest tenth waits for today, on average
+      round trips          40
+      downloads            61
+      a busy main thread    0
+      processing          120
+
+      The chain behind 1 of the 1 slowest visit, as in this one
+      (400 kbit/s, 20 ms round trip, 4x slowdown, usable at 221)
+      from  for  file        wait
+         0   20  index.html  round trip
+        20   21  index.html  download 1,000 bytes, beside banner.jpg
+        41   80  index.html  parse
+       121   20  app.js      round trip
+       141   40  app.js      download 2,000 bytes
+       181   40  app.js      run
+
+    What the slowest tenth waits for after the changes, on average
+      round trips          20
+      downloads            21
+      a busy main thread    0
+      processing          120
+
+      The chain behind 1 of the 1 slowest visit, as in this one
+      (400 kbit/s, 20 ms round trip, 4x slowdown, usable at 161)
+      from  for  file        wait
+         0   20  index.html  round trip
+        20   21  index.html  download 1,000 bytes, beside app.js
+        41   80  index.html  parse
+       121   40  app.js      run
+
+    """
+  with_files(page, mix, () => {
+    expect run_command("page.csv {ten_visitors} --max-early 1 --trim 0")
+      == CommandResult { stdout: expected }
+  })
+}
+
 test "an empty list is still reported as changed" with scenarios {
   page = """
     {long_header}
