@@ -22,7 +22,7 @@ fn Advice.next_step(self, loader: Loader) -> Step? {
   }
 
   if single is some(step) and @gain(group) < group_premium * @gain(step) { return step }
-  @trimmed(loader, group)
+  @without_needless_files(loader, group)
 }
 
 // Of changes that gain the same, the one that does most for those who are slow now wins.
@@ -55,7 +55,7 @@ fn Advice.merit(self, step: Step, slow: [Size]) -> (Int, Int) {
 }
 
 // Leaves out each file of a group that the change does as well without.
-fn Advice.trimmed(self, loader: Loader, group: Step) -> Step {
+fn Advice.without_needless_files(self, loader: Loader, group: Step) -> Step {
   proved require @may_follow(loader, group)
   claim @may_follow(loader, result) and @exact_gain(result) >= @exact_gain(group)
 

@@ -2,14 +2,14 @@
 import ./change { Change, Hint }
 import ./page { Freedom, Page, Plan, early_count }
 
-pub type Count = Int where it >= 0
+pub type FetchCount = Int where it >= 0
 
 pub data Limits {
   may_change: List<Freedom>,  // By FileId.
-  max_early: Count? = none,
+  max_early: FetchCount? = none,
 }
 
-pub fn Limits.new(page: Page, max_early: Count?) -> Limits {
+pub fn Limits.new(page: Page, max_early: FetchCount?) -> Limits {
   Limits { may_change: page.files.map(file => file.may_change), max_early }
 }
 
@@ -40,7 +40,7 @@ pub proof fn hold_over_two_steps(limits: Limits, first: Plan, second: Plan, thir
 }
 
 // A page that's within the limit stays within it, and one that's over it gets no further over.
-pub proof fn cap_early_fetches(limits: Limits, before: Plan, after: Plan, most: Count) {
+pub proof fn cap_early_fetches(limits: Limits, before: Plan, after: Plan, most: FetchCount) {
   require limits.are_kept(before, after), limits.max_early == most
   claim early_count(after) <= max(most, early_count(before))
 }

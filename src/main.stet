@@ -26,9 +26,9 @@ data Options {
   seed: Int = 1,                  // draw different visitors
   // the least that a change has to take off the slowest tenth's average
   min_gain: PositiveAmount = 10,
-  max_early: limits.Count?,  // the most early fetches to go up to, counting today's
+  max_early: limits.FetchCount?,  // the most early fetches to go up to, counting today's
   // how much of the slowest tenth's average gain to give up, in all, for a shorter list to ship
-  trim: limits.Count?,
+  trim: search.Allowance?,
   save: cli.File?,  // also write the page with the changes to ship
   check: Bool,      // also repeat the search and its visits with no shortcuts, which is slow
 }

@@ -2,10 +2,11 @@ import random
 import sim
 import tasks
 import ./change { Hint }
-import ./limits { Count }
+import ./limits { FetchCount }
 import ./page { Fetch, Plan, Priority }
 import ./plain
 import ./samples { page_of, steady }
+import ./search { Allowance }
 import ./timeline { usable_at }
 
 test "percentiles are times that visits really took" {
@@ -102,7 +103,7 @@ test "making each change as it's printed gives the times that are printed beside
   var rng = random.new(seed)
   (size, count) = (rng.between(2, 7), rng.between(1, 25))
   (page, today) = samples.any_kind_of_page(edit rng, size)
-  max_early = each(none, Count(early_count(today)))
+  max_early = each(none, FetchCount(early_count(today)))
   study = Study { page, visitors: samples.any_visitors(edit rng, count), min_gain: 1, max_early }
   advice = study.advise(today)
   lines = changes(study, advice).lines()
@@ -126,7 +127,8 @@ test "making what's listed to ship gives the plan whose times are reported as ch
   var rng = random.new(seed)
   (size, count) = (rng.between(2, 7), rng.between(1, 25))
   (page, today) = samples.any_kind_of_page(edit rng, size)
-  (max_early, trim) = (each(none, Count(early_count(today))), each(none, Count(rng.below(20))))
+  (max_early, trim) =
+    (each(none, FetchCount(early_count(today))), each(none, Allowance(rng.below(20))))
   study = Study {
     page,
     visitors: samples.any_visitors(edit rng, count),
@@ -190,7 +192,7 @@ test "the spread, the histogram and the average waits are the plain version's" (
   var rng = random.new(seed)
   (size, count) = (rng.between(2, 7), rng.between(1, 25))
   (page, today) = samples.any_kind_of_page(edit rng, size)
-  trim = each(none, Count(10))
+  trim = each(none, Allowance(10))
   study = Study { page, visitors: samples.any_visitors(edit rng, count), min_gain: 1, trim }
   advice = study.advise(today)
   plans: List<Plan> = if advice.steps.is_empty() { [today] } else { [today, advice.to_ship().plan] }

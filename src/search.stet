@@ -7,7 +7,7 @@ part candidates, full_search, shortcuts, shorter_list
 import ./audience { Visitor }
 import ./change { Change }
 import ./draft { Draft, Suspects }
-import ./limits { Count, Limits }
+import ./limits { FetchCount, Limits }
 import ./loader { Loader }
 import ./page { Page, Plan }
 import ./screen { Prospect, Screen }
@@ -18,8 +18,8 @@ pub data Study {
   page: Page,
   visitors: List<Visitor>,
   min_gain: PositiveAmount,  // The ticks that a change has to take off the slowest tenth's average.
-  max_early: Count? = none,
-  trim: Count? = none,  // The ticks of that average to give up, in all, for a shorter list.
+  max_early: FetchCount? = none,
+  trim: Allowance? = none,
 } where not visitors.is_empty()
 
 // A plan, and when the page is usable for each visitor under it.
@@ -33,7 +33,8 @@ pub type Advice {
   pub readonly limits: Limits,
   pub readonly today: Trial,
   pub readonly steps: List<Step>,
-  pub readonly shorter: Trial? = none,  // What remains of the last step's, if files were left out.
+  // What remains of the last step's, if --trim left files out.
+  pub readonly shorter: Trial? = none,
   // Whether the shortcuts named a step that isn't allowed, which only a bug can make them do.
   pub readonly has_slipped: Bool = false,
 }
@@ -80,7 +81,12 @@ spec fn spares(before: [LoadTime], after: [LoadTime]) -> Bool {
   }
 }
 
-fn Advice.new(loader: Loader, plan: Plan, min_gain: PositiveAmount, max_early: Count?) -> Advice {
+fn Advice.new(
+  loader: Loader,
+  plan: Plan,
+  min_gain: PositiveAmount,
+  max_early: FetchCount?,
+) -> Advice {
   require not loader.visitors.is_empty()
 
   Advice {
@@ -201,6 +207,6 @@ pub fn Study.advise(self, plan: Plan) -> Advice {
     advice.add(step)
   }
 
-  if @trim is some(allowance) { advice.shorten(loader, allowance) }
+  if @trim is some(allowance) { advice.trim(loader, allowance) }
   advice
 }

@@ -60,7 +60,7 @@ test "a change that helps one slow visitor a lot and hurts another a little is t
 
 // Two files are early for nothing, and two others would gain the same by being early. Returns each
 // step's stopped file, if it's a swap, and its other files.
-fn swaps_for(max_early: Count, fixed: [Size] = []) -> List<(Size?, List<Size>)> {
+fn swaps_for(max_early: FetchCount, fixed: [Size] = []) -> List<(Size?, List<Size>)> {
   (page, plan) = page_of([
     "index,document,1000,50,,yes,,",
     "a,script,100,9,index,yes,,",
@@ -102,7 +102,7 @@ fn any_study(seed: Int, most_visitors: Int = 32) -> (Study, Plan) {
 }
 
 // Half are none, and the rest are near today's count.
-fn any_limit(edit rng: random.Rng, plan: Plan) -> Count? {
+fn any_limit(edit rng: random.Rng, plan: Plan) -> FetchCount? {
   if rng.chance(0.5) { none } else { max(early_count(plan) + rng.between(-1, 2), 0) }
 }
 
@@ -220,7 +220,7 @@ test "if the shortcuts name a change that isn't allowed, the best one is taken i
 
 test "a step that gains is turned down if it breaks the limits" {
   (page, plan) = page_of([index, "a,script,500,7,index,yes,,"])
-  (may_change, max_early) = each((Freedom.priority, Count(1)), (Freedom.both, Count(0)))
+  (may_change, max_early) = each((Freedom.priority, FetchCount(1)), (Freedom.both, FetchCount(0)))
   fixed = Page { files: [page.files[0], File { ..page.files[1], may_change }] }
   visitors = [steady]
   loader = Loader(fixed, visitors)
@@ -425,7 +425,12 @@ fn phone(kbps: PositiveAmount, round_trip: Amount, slowdown: audience.Slowdown) 
 
 // Returns the files that remain on the list. Of the 20 visitors, the slowest tenth is two phones,
 // and the 90th percentile is the third.
-fn trimmed_list(rows: [Str], phones: [Visitor; 3], trim: Count, max_early: Count? = none) -> Text {
+fn trimmed_list(
+  rows: [Str],
+  phones: [Visitor; 3],
+  trim: Allowance,
+  max_early: FetchCount? = none,
+) -> Text {
   (page, today) = page_of(rows)
   visitors = List.filled(17, Visitor { kbps: 20_000, round_trip: 1, slowdown: 1 }) + phones[..]
   plan = Study { page, visitors, min_gain: 1, max_early, trim }.advise(today).to_ship().plan

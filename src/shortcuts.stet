@@ -68,7 +68,7 @@ fn Search.best(
   @judge(edit contest, screen, others)
 
   (merit, winner) = try contest.leader
-  if merit.is_group { @trimmed(winner) } else { winner }
+  if merit.is_group { @without_needless_files(winner) } else { winner }
 }
 
 // Screens these prospects to the end, and tries the ones that could still take the lead.
@@ -112,7 +112,7 @@ fn Search.gain(self, proposal: Proposal) -> Int {
 }
 
 // Leaves out each file of a group that the change does as well without.
-fn Search.trimmed(self, take proposal: Proposal) -> Proposal {
+fn Search.without_needless_files(self, take proposal: Proposal) -> Proposal {
   proved require @is_honest(proposal)
   claim @is_honest(result)
 

@@ -1,5 +1,8 @@
-// Gives up a little of what the steps gained, for a shorter list to ship.
+// --trim, which gives up a little of what the steps gained, for a shorter list to ship.
 part of search
+
+// How many ticks the slowest tenth's average may end above the last step's.
+pub type Allowance = Int where it >= 0
 
 spec fn is_fit_to_ship(limits: Limits, today: Trial, trial: Trial) -> Bool {
   spares(today.times, trial.times)
@@ -13,13 +16,13 @@ spec fn mixes(today: Plan, last: Plan, plan: Plan) -> Bool {
 }
 
 // The slowest tenth's average is at most `allowance` above the last step's, before rounding.
-spec fn Advice.is_affordable(self, trial: Trial, allowance: Count) -> Bool {
+spec fn Advice.is_affordable(self, trial: Trial, allowance: Allowance) -> Bool {
   slowest.exact_total(trial.times)
     <= slowest.exact_total(@outcome().times) + allowance * @today.times.size.ceil_div(10)
 }
 
-// `allowance` is how far the slowest tenth's average may end above the last step's.
-fn Advice.shorten(edit self, loader: Loader, allowance: Count) {
+// Sets `shorter`, if any file can be left out.
+fn Advice.trim(edit self, loader: Loader, allowance: Allowance) {
   proved require @shorter is none and loader.gives_all(@outcome().plan, @outcome().times)
   claim identical(self, Advice { ..old self, shorter: @shorter })
   claim @is_affordable(@to_ship(), allowance)
@@ -36,7 +39,7 @@ fn Advice.shorten(edit self, loader: Loader, allowance: Count) {
 }
 
 // Goes through the list once, and puts back as it is today each file that can be done without.
-fn Advice.leave_out_files(self, loader: Loader, allowance: Count, is_cautious: Bool) -> Trial {
+fn Advice.leave_out_files(self, loader: Loader, allowance: Allowance, is_cautious: Bool) -> Trial {
   proved require loader.gives_all(@outcome().plan, @outcome().times)
   claim mixes(@today.plan, @outcome().plan, result.plan)
   claim @is_affordable(result, allowance) and loader.gives_all(result.plan, result.times)
@@ -57,7 +60,7 @@ fn Advice.leave_out_files(self, loader: Loader, allowance: Count, is_cautious: B
 }
 
 // Rounding the loss up keeps this exact, and unlike multiplying the allowance it can't overflow.
-fn Advice.can_afford(self, trial: Trial, allowance: Count) -> Bool {
+fn Advice.can_afford(self, trial: Trial, allowance: Allowance) -> Bool {
   claim result == @is_affordable(trial, allowance)
 
   loss = slowest.total_time(trial.times) - slowest.total_time(@outcome().times)
