@@ -45,7 +45,7 @@ fn summarize_chains(study: Study, trial: Trial, visits: [Size]) -> List<ChainSum
 }
 
 fn chains(study: Study, trial: Trial, when: Str) -> Text {
-  slow = slowest.tenth(trial.times)
+  slow = slowest.tenth_visits(trial.times)
   visits = summarize_chains(study, trial, slow)
   var text = "What the slowest tenth waits for {when}, on average\n" + average_waits(visits)
 

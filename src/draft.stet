@@ -3,6 +3,7 @@ import sorted/numbers
 import ./bounds
 import ./loader { Loader, VisitId, not_loaded }
 import ./page { Plan }
+import ./slowest
 import ./units { LoadTime }
 
 // A plan, and the times of at least the visits from the 90th percentile up.
@@ -26,10 +27,10 @@ fn slowest_first(take times: List<LoadTime>, count: Size) -> List<LoadTime> {
   times.last_items(count).reversed()
 }
 
-fn Draft.tenth(self) -> [LoadTime] { @top_times[..@times.size.ceil_div(10)] }
+fn Draft.tenth_times(self) -> [LoadTime] { @top_times[..slowest.tenth_size(@times)] }
 
 // The total time of the slowest tenth.
-pub fn Draft.total_time(self) -> Int { @tenth().sum(time => Int(time)) }
+pub fn Draft.total_time(self) -> Int { @tenth_times().sum(time => Int(time)) }
 
 fn Draft.cutoff(self) -> LoadTime { @top_times[@top_times.size - 1] }
 
@@ -93,7 +94,7 @@ pub fn Draft.raises_a_rank(self, before: Draft) -> Bool {
 
 // Says whether anyone in the slowest tenth is slower than today.
 pub fn Draft.delays_a_slow_visit(self, today: [LoadTime]) -> Bool {
-  least_slow = @tenth()[@tenth().size - 1]
+  least_slow = @tenth_times()[@tenth_times().size - 1]
   for visit, time in @times {
     if (time >= least_slow) & (time > today[visit]) { return true }
   }

@@ -1,7 +1,6 @@
 import random
 import ./lanes
 import ./samples
-import ./slowest
 
 test "a draft judges a plan as the times of all its visits would" (seed: Int) {
   var rng = random.new(seed)

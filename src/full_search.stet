@@ -32,7 +32,7 @@ fn Advice.best_step(self, loader: Loader, changes: [Change]) -> Step? {
   // No allowed change gains more.
   claim every change in changes { @is_as_good(result, @step(loader, change)) }
 
-  slow = slowest.tenth(@outcome().times)
+  slow = slowest.tenth_visits(@outcome().times)
   var best: Step? = none
   for change in changes {
     invariant if best is some(step) { @may_follow(loader, step) }

@@ -43,7 +43,7 @@ pub fn of(study: Study, advice: Advice, is_checked: Bool = false) -> Text {
 // measured against the last step, so that has to be right too.
 fn confirm(study: Study, trial: Trial) {
   _ = column_times(study, trial)
-  _ = summarize_chains(study, trial, slowest.tenth(trial.times))
+  _ = summarize_chains(study, trial, slowest.tenth_visits(trial.times))
 }
 
 fn heading(study: Study) -> Text {

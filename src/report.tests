@@ -210,7 +210,7 @@ test "the spread, the histogram and the average waits are the plain version's" (
       expect row[2 + index] == times.count(time => row[0] <= time <= row[1])
     }
 
-    slow = slowest.tenth(times).flat_map(at => {
+    slow = slowest.tenth_visits(times).flat_map(at => {
       visit = referee.confirm(page, plan, study.visitors[at], timelines[at], times[at])
       waits.chain(visit else panic("the timeline is the plain version's"))
     })

@@ -36,7 +36,7 @@ pub type Screen {
 
 // `times` are everyone's under `plan`.
 pub fn Screen.new(loader: Loader, plan: Plan, times: [LoadTime], today: [LoadTime]) -> Screen {
-  visits = slowest.tenth(times).map(visit => VisitId(visit))
+  visits = slowest.tenth_visits(times).map(visit => VisitId(visit))
   least_slow_today = slowest.least_slow(today)
   Screen {
     loader,

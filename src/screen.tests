@@ -19,7 +19,7 @@ test "no harmless change that gains enough is dropped, and each gain is exact" (
   screen.finish(edit prospects, _ => needed)
   for id, each in changes {
     after = lanes.usable_times(page, each.applied_to(copy plan), visitors)
-    gain = slowest.tenth(times).sum(visit => Int(times[visit]) - after[visit])
+    gain = slowest.tenth_visits(times).sum(visit => Int(times[visit]) - after[visit])
     if prospects.first_where(prospect => prospect.id == id) is some(prospect) {
       expect prospect.gain == gain and gain >= needed
     } else if gain >= needed {

@@ -107,7 +107,7 @@ pub fn Advice.to_ship(self) -> read Trial {
 }
 
 // What a step has to take off the slowest tenth's total time.
-fn Advice.least_gain(self) -> Int { @min_gain * @today.times.size.ceil_div(10) }
+fn Advice.least_gain(self) -> Int { @min_gain * slowest.tenth_size(@today.times) }
 
 spec fn Advice.exact_gain(self, step: Step) -> Int {
   slowest.exact_total(@outcome().times) - slowest.exact_total(step.trial.times)

@@ -265,7 +265,7 @@ fn Study.plain_next(self, advice: Advice) -> Step? {
 
 // Of changes that gain the same, the one that does most for those who are slow now wins.
 fn Study.plain_best(self, advice: Advice, changes: [Change], least_gain: Int) -> Step? {
-  slow_visits = slowest.tenth(advice.outcome().times)
+  slow_visits = slowest.tenth_visits(advice.outcome().times)
   steps = changes
     .filter_map(change => @within_limits(advice.outcome().plan, change))
     .map(change => @plain_step(advice, change))

@@ -64,7 +64,7 @@ fn Advice.can_afford(self, trial: Trial, allowance: Allowance) -> Bool {
   claim result == @is_affordable(trial, allowance)
 
   loss = slowest.total_time(trial.times) - slowest.total_time(@outcome().times)
-  loss.ceil_div(@today.times.size.ceil_div(10)) <= allowance
+  loss.ceil_div(slowest.tenth_size(@today.times)) <= allowance
 }
 
 // Holds going straight from today to this plan to the rules for a step, except that it needn't

@@ -85,15 +85,19 @@ pub proof fn no_percentile_rises(before: List<LoadTime>, after: List<LoadTime>, 
   claim percentile(after, percent) <= percentile(before, percent)
 }
 
+// How many of these visits make up the slowest tenth. The spec functions work that out for
+// themselves, so that a slip here can't change what's proved.
+pub fn tenth_size(times: [LoadTime]) -> Size { times.size.ceil_div(10) }
+
 // The least time that's in the slowest tenth.
 pub fn least_slow(times: [LoadTime]) -> LoadTime {
   require not times.is_empty()
 
-  in_order(times)[times.size - times.size.ceil_div(10)]
+  in_order(times)[times.size - tenth_size(times)]
 }
 
 // Returns a tenth of the visits, rounded up, slowest first. Ties go to the earlier visitor.
-pub fn tenth(times: [LoadTime]) -> List<Size> {
+pub fn tenth_visits(times: [LoadTime]) -> List<Size> {
   if times.is_empty() { return [] }
   least = least_slow(times)
   var visits = List<Size>()
@@ -102,7 +106,7 @@ pub fn tenth(times: [LoadTime]) -> List<Size> {
   }
 
   visits.sort_by_int(visit => -times[visit])
-  visits.truncate(times.size.ceil_div(10))
+  visits.truncate(tenth_size(times))
   visits
 }
 
@@ -125,13 +129,13 @@ pub fn average(times: [LoadTime]) -> Int {
   require not times.is_empty()
   claim result == exact_average(times)
 
-  total_time(times) / times.size.ceil_div(10)
+  total_time(times) / tenth_size(times)
 }
 
 pub fn total_time(times: [LoadTime]) -> Int {
   claim result == exact_total(times)
 
-  in_order(times).last_items(times.size.ceil_div(10)).sum(time => Int(time))
+  in_order(times).last_items(tenth_size(times)).sum(time => Int(time))
 }
 
 // This is several times as fast as `sorted`.

@@ -25,14 +25,17 @@ test "no rank in a spared tenth gets slower" (pairs: List<(u8, u8)>) {
   before = pairs.map(pair => LoadTime(3 + pair.0 % 16))
   after = pairs.map(pair => LoadTime(pair.0 % 16 + pair.1 % 5))
   if is_spared(before, after) {
-    for rank, visit in tenth(after) { expect after[visit] <= before[tenth(before)[rank]] }
+    for rank, visit in tenth_visits(after) {
+      expect after[visit] <= before[tenth_visits(before)[rank]]
+    }
   }
 }
 
 test "the tenth is rounded up" {
-  expect tenth([3, 9, 9]) == [1]
-  expect tenth(visits(5, 80, 90)) == [19, 18]
-  expect tenth(visits(5, 80, 90) + [85]) == [19, 20, 18]
+  expect [0, 1, 10, 11].map(count => tenth_size(List.filled(count, 5))) == [0, 1, 1, 2]
+  expect tenth_visits([3, 9, 9]) == [1]
+  expect tenth_visits(visits(5, 80, 90)) == [19, 18]
+  expect tenth_visits(visits(5, 80, 90) + [85]) == [19, 20, 18]
   expect total_time(visits(5, 80, 90)) == 170
 }
 
