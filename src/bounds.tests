@@ -1,7 +1,6 @@
 import random
 import ./plain
 import ./samples { page_of, steady }
-import ./timeline { usable_at }
 import ./lanes
 
 test "every visit is within its bounds" (seed: Int) {
@@ -9,7 +8,7 @@ test "every visit is within its bounds" (seed: Int) {
   size = rng.between(1, 12)
   (page, plan) = samples.any_page(edit rng, size)
   for visitor in samples.any_visitors(edit rng, 8) + [Visitor { ..steady, kbps: 7 }] {
-    time = usable_at(page, plain.load(page, plan, visitor))
+    time = plain.usable_time(page, plan, visitor)
     expect soonest(page, plan).for_visitor(visitor)
       <= time
       <= latest(page, plan).for_visitor(visitor)

@@ -4,7 +4,6 @@ import ./laws
 import ./page { Fetch, File, Page, Plan }
 import ./plain
 import ./samples { page_of, steady }
-import ./timeline { usable_at }
 
 // Each visitor takes the next plan in turn.
 fn times_of(
@@ -26,7 +25,7 @@ fn times_of(
 
 fn expect_plain_times(page: Page, plans: [Plan], visitors: [Visitor]) {
   expect times_of(page, plans, visitors) == List.filled_by(visitors.size, k => {
-    some(usable_at(page, plain.load(page, plans[k % plans.size], visitors[k])))
+    some(plain.usable_time(page, plans[k % plans.size], visitors[k]))
   })
 }
 

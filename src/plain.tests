@@ -3,6 +3,16 @@ import random
 import ./laws
 import ./samples { page_of, steady }
 import ./timeline { usable_at }
+import ./units { LoadTime }
+
+// These two are for any test that compares its times with the plain version's.
+pub fn usable_time(page: Page, plan: Plan, visitor: Visitor) -> LoadTime {
+  usable_at(page, load(page, plan, visitor))
+}
+
+pub fn usable_times(page: Page, plan: Plan, visitors: [Visitor]) -> List<LoadTime> {
+  visitors.map(visitor => usable_time(page, plan, visitor))
+}
 
 // For `steady`, this arrives at 20 and is done at 25. The files that it reveals start coming at 35.
 const index = "index,document,1000,5,,yes,,"
@@ -66,7 +76,7 @@ test "a slow device takes longer to process, rounded up to a tick" {
 
 test "the page is usable without the files that aren't needed" {
   (page, plan) = page_of([index, "a,image,0,4,index,yes,,", "b,image,0,90,index,no,,"])
-  expect usable_at(page, load(page, plan, steady)) == 40
+  expect usable_time(page, plan, steady) == 40
 }
 
 test "every visit keeps the rules" (seed: Int) {

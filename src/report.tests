@@ -181,9 +181,7 @@ fn follow(line: Str, page: Page, edit plan: [Fetch]) {
 
 // Returns the slowest tenth's average and the median.
 fn plain_figures(study: Study, plan: Plan) -> (Int, Int) {
-  times = study.visitors
-    .map(visitor => Int(usable_at(study.page, plain.load(study.page, plan, visitor))))
-    .sorted()
+  times = plain.usable_times(study.page, plan, study.visitors).map(time => Int(time)).sorted()
   tenth = times.size.ceil_div(10)
   (times.last_items(tenth).sum() / tenth, times[(times.size - 1) / 2])
 }

@@ -3,7 +3,6 @@ import ./change { Hint }
 import ./page { File, Freedom, Priority, early_count }
 import ./plain
 import ./samples { page_of, steady }
-import ./timeline { usable_at }
 import ./units { Amount }
 import ./lanes
 
@@ -54,7 +53,8 @@ test "a change that helps one slow visitor a lot and hurts another a little is t
   early = Change { files: [2], hint: Hint { is_early: true, priority: :low } }
   advice = study.advise(plan)
   expect advice.today.times[18..] == [3002, 2155]
-  expect study.plain_times(early.applied_to(plan))[18..] == [2151, 2255]
+  expect plain.usable_times(study.page, early.applied_to(plan), study.visitors)[18..]
+    == [2151, 2255]
   expect advice.steps.is_empty()
 }
 
@@ -135,14 +135,14 @@ test "by the plain version, each change helps the slowest tenth and hurts nobody
 ) {
   (study, first_plan) = any_study(seed)
   advice = study.advise(first_plan)
-  today = study.plain_times(first_plan)
+  today = plain.usable_times(study.page, first_plan, study.visitors)
   expect advice.today.times == today and not advice.has_slipped
 
   first_slow = today.size - today.size.ceil_div(10)
   var plan = first_plan, before = today.sorted()
   for step in advice.steps {
     plan = step.change.applied_to(plan)
-    times = study.plain_times(plan)
+    times = plain.usable_times(study.page, plan, study.visitors)
     expect step.trial == Trial { plan, times }
 
     after = times.sorted()
@@ -155,10 +155,6 @@ test "by the plain version, each change helps the slowest tenth and hurts nobody
 
     before = after
   }
-}
-
-fn Study.plain_times(self, plan: Plan) -> List<LoadTime> {
-  @visitors.map(visitor => usable_at(@page, plain.load(@page, plan, visitor)))
 }
 
 test "the search finds the same steps as trying each change on every visitor" (seed: Int) {
@@ -348,7 +344,8 @@ test "trimming leaves out the same files as the plain version, and keeps the ste
   expect advice.steps == untrimmed.steps and untrimmed.shorter is none
 
   plan = study.plain_trim(today, advice.outcome().plan)
-  expect advice.to_ship() == Trial { plan, times: study.plain_times(plan) }
+  expect advice.to_ship()
+    == Trial { plan, times: plain.usable_times(study.page, plan, study.visitors) }
   expect (advice.shorter is none) == (plan == advice.outcome().plan)
 }
 
@@ -378,7 +375,10 @@ fn Study.plain_pass(self, today: Plan, last: Plan, is_allowed: fn(Plan) -> Bool)
 }
 
 fn Study.plain_total(self, plan: Plan) -> Int {
-  @plain_times(plan).sorted().last_items(@visitors.size.ceil_div(10)).sum(time => Int(time))
+  plain.usable_times(@page, plan, @visitors)
+    .sorted()
+    .last_items(@visitors.size.ceil_div(10))
+    .sum(time => Int(time))
 }
 
 test "a file is left out at a loss of just the allowance, whatever the least gain" {
@@ -399,7 +399,8 @@ test "by the plain version, a shorter list hurts no slow visitor and keeps the l
 }
 
 fn Study.plain_may_ship(self, today: Plan, plan: Plan) -> Bool {
-  (before, after) = (@plain_times(today), @plain_times(plan))
+  (before, after) =
+    (plain.usable_times(@page, today, @visitors), plain.usable_times(@page, plan, @visitors))
   (was, now) = (before.sorted(), after.sorted())
   first_slow = was.size - was.size.ceil_div(10)
   for visit, time in after {
