@@ -99,12 +99,14 @@ test "a trial that isn't shown is refereed in its slowest tenth and its spread t
   expect tasks.isolated(() => confirm(study, trial)) fails tasks.StopReport { .. }
 }
 
+fn small_study(edit rng: random.Rng) -> (Study, Plan) {
+  samples.any_study(edit rng, files: (2, 7), visitors: (1, 25))
+}
+
 test "making each change as it's printed gives the times that are printed beside it" (seed: Int) {
   var rng = random.new(seed)
-  (size, count) = (rng.between(2, 7), rng.between(1, 25))
-  (page, today) = samples.any_kind_of_page(edit rng, size)
-  max_early = each(none, FetchCount(early_count(today)))
-  study = Study { page, visitors: samples.any_visitors(edit rng, count), min_gain: 1, max_early }
+  (drawn, today) = small_study(edit rng)
+  study = Study { ..drawn, max_early: each(none, FetchCount(early_count(today))) }
   advice = study.advise(today)
   lines = changes(study, advice).lines()
   if advice.steps.is_empty() { return }
@@ -115,7 +117,7 @@ test "making each change as it's printed gives the times that are printed beside
   for index, line in lines[3..] {
     [step, average, gain, median, ..] =
       line.replace(",", "").words().map(word => word.to_int()) else panic("a row has five cells")
-    for part in line.split(';') { follow(part, page, edit plan) }
+    for part in line.split(';') { follow(part, study.page, edit plan) }
     (after, middle) = plain_figures(study, plan)
     expect step == index + 1 and average == after and gain == before - after and median == middle
     expect after < before
@@ -125,18 +127,10 @@ test "making each change as it's printed gives the times that are printed beside
 
 test "making what's listed to ship gives the plan whose times are reported as changed" (seed: Int) {
   var rng = random.new(seed)
-  (size, count) = (rng.between(2, 7), rng.between(1, 25))
-  (page, today) = samples.any_kind_of_page(edit rng, size)
+  (drawn, today) = small_study(edit rng)
   (max_early, trim) =
     (each(none, FetchCount(early_count(today))), each(none, Allowance(rng.below(20))))
-  study = Study {
-    page,
-    visitors: samples.any_visitors(edit rng, count),
-    min_gain: 1,
-    max_early,
-    trim,
-  }
-
+  study = Study { ..drawn, max_early, trim }
   advice = study.advise(today)
   sections = of(study, advice).split_text("\n\n").filter(part => part.starts_with("What to ship"))
   expect sections.size == min(advice.steps.size, 1)
@@ -147,7 +141,7 @@ test "making what's listed to ship gives the plan whose times are reported as ch
   var plan = copy today
   for line in lines[1..lines.size - 1] {
     before = copy plan
-    follow(line, page, edit plan)
+    follow(line, study.page, edit plan)
     expect plan != before
   }
 
@@ -157,7 +151,7 @@ test "making what's listed to ship gives the plan whose times are reported as ch
 
   var gone = List<Text>()
   for id, fetch in advice.outcome().plan {
-    if fetch != plan[id] { gone.push(page.files[id].name) }
+    if fetch != plan[id] { gone.push(study.page.files[id].name) }
   }
 
   expect gone.is_empty() == (left_out is none)
@@ -188,10 +182,9 @@ fn plain_figures(study: Study, plan: Plan) -> (Int, Int) {
 
 test "the spread, the histogram and the average waits are the plain version's" (seed: Int) {
   var rng = random.new(seed)
-  (size, count) = (rng.between(2, 7), rng.between(1, 25))
-  (page, today) = samples.any_kind_of_page(edit rng, size)
-  trim = each(none, Allowance(10))
-  study = Study { page, visitors: samples.any_visitors(edit rng, count), min_gain: 1, trim }
+  (drawn, today) = small_study(edit rng)
+  study = Study { ..drawn, trim: each(none, Allowance(10)) }
+  (page, count) = (study.page, study.visitors.size)
   advice = study.advise(today)
   plans: List<Plan> = if advice.steps.is_empty() { [today] } else { [today, advice.to_ship().plan] }
   text = of(study, advice)

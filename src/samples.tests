@@ -1,9 +1,11 @@
-// Pages and visitors for the other tests.
+// Pages, visitors and studies for the other tests.
 import random
 import ./audience { Slowdown, Visitor }
 import ./lanes
-import ./page { Fetch, File, Freedom, Kind, Page, Plan, Priority }
+import ./limits { FetchCount }
+import ./page { Fetch, File, Freedom, Kind, Page, Plan, Priority, early_count }
 import ./page_csv
+import ./search { Study }
 import ./units { max_amount }
 
 // Reads rows that have every column.
@@ -76,7 +78,7 @@ pub fn any_kind_of_page(edit rng: random.Rng, size: Size) -> (Page, Plan) {
 }
 
 // Half of these pages limit what may change about their files.
-pub fn maybe_restricted(edit rng: random.Rng, page: Page) -> Page {
+fn maybe_restricted(edit rng: random.Rng, page: Page) -> Page {
   if rng.chance(0.5) { return page }
   Page { files: page.files.map(file => File { ..file, may_change: Freedom.all[rng.below(4)] }) }
 }
@@ -88,6 +90,27 @@ pub fn any_visitors(edit rng: random.Rng, count: Size) -> List<Visitor> {
     round_trip: any_amount(edit rng, 12),
     slowdown: Slowdown.units(50 + any_amount(edit rng, 300)),
   })
+}
+
+// Returns a study with no --max-early or --trim, and today's plan. `files` and `visitors` are the
+// fewest and the most.
+pub fn any_study(
+  edit rng: random.Rng,
+  files: (Int, Int),
+  visitors: (Int, Int),
+  early_share: F64 = 0.25,
+  may_restrict: Bool = false,
+) -> (Study, Plan) {
+  (size, count) = (rng.between(files.0, files.1), rng.between(visitors.0, visitors.1))
+  var page = any_kind_of_page(edit rng, size).0
+  if may_restrict { page = maybe_restricted(edit rng, page) }
+  study = Study { page, visitors: any_visitors(edit rng, count), min_gain: 1 }
+  (study, any_plan(edit rng, size, early_share))
+}
+
+// Half are none, and the rest are near today's count.
+pub fn any_max_early(edit rng: random.Rng, today: Plan) -> FetchCount? {
+  if rng.chance(0.5) { none } else { max(early_count(today) + rng.between(-1, 2), 0) }
 }
 
 // Every number of bits is as likely, and powers of two and their neighbors are favored.

@@ -92,24 +92,17 @@ test "swaps are only tried at the limit, once no other step is left" {
 
 test "a page of one file has nothing to change" { expect changes_for([index], [steady]) == [] }
 
-fn any_study(seed: Int, most_visitors: Int = 32) -> (Study, Plan) {
+fn study_with_limits(seed: Int, most_visitors: Int = 32) -> (Study, Plan) {
   var rng = random.new(seed)
-  (size, count) = (rng.between(2, 7), rng.between(1, most_visitors))
-  (page, plan) = samples.any_kind_of_page(edit rng, size)
-  visitors = samples.any_visitors(edit rng, count)
-  restricted = samples.maybe_restricted(edit rng, page)
-  (Study { page: restricted, visitors, min_gain: 1, max_early: any_limit(edit rng, plan) }, plan)
-}
-
-// Half are none, and the rest are near today's count.
-fn any_limit(edit rng: random.Rng, plan: Plan) -> FetchCount? {
-  if rng.chance(0.5) { none } else { max(early_count(plan) + rng.between(-1, 2), 0) }
+  (study, today) =
+    samples.any_study(edit rng, files: (2, 7), visitors: (1, most_visitors), may_restrict: true)
+  (Study { ..study, max_early: samples.any_max_early(edit rng, today) }, today)
 }
 
 test "no step changes what may_change forbids, or adds an early fetch beyond the limit" (
   seed: Int,
 ) {
-  (study, today) = any_study(seed)
+  (study, today) = study_with_limits(seed)
   var before = copy today
   for step in study.advise(today).steps {
     for id, fetch in step.trial.plan {
@@ -133,7 +126,7 @@ test "no step changes what may_change forbids, or adds an early fetch beyond the
 test "by the plain version, each change helps the slowest tenth and hurts nobody in it" (
   seed: Int,
 ) {
-  (study, first_plan) = any_study(seed)
+  (study, first_plan) = study_with_limits(seed)
   advice = study.advise(first_plan)
   today = plain.usable_times(study.page, first_plan, study.visitors)
   expect advice.today.times == today and not advice.has_slipped
@@ -158,7 +151,7 @@ test "by the plain version, each change helps the slowest tenth and hurts nobody
 }
 
 test "the search finds the same steps as trying each change on every visitor" (seed: Int) {
-  (study, plan) = any_study(seed)
+  (study, plan) = study_with_limits(seed)
   expect study.advise(plan).steps == study.plain_steps(plan, Int.max_value())
   expect study.shortcuts_lose_nothing(plan)
 }
@@ -166,23 +159,21 @@ test "the search finds the same steps as trying each change on every visitor" (s
 test "it finds the same swaps too" (seed: Int) {
   // Each page starts at its limit, so that about one in six gets a swap.
   var rng = random.new(seed)
-  (size, count) = (rng.between(4, 8), rng.between(1, 24))
-  page = samples.any_kind_of_page(edit rng, size).0
-  plan = samples.any_plan(edit rng, size, 0.4)
-  study = Study {
-    page: samples.maybe_restricted(edit rng, page),
-    visitors: samples.any_visitors(edit rng, count),
-    min_gain: 1,
-    max_early: early_count(plan),
-  }
-
+  (drawn, plan) = samples.any_study(
+    edit rng,
+    files: (4, 8),
+    visitors: (1, 24),
+    early_share: 0.4,
+    may_restrict: true,
+  )
+  study = Study { ..drawn, max_early: early_count(plan) }
   advice = study.advise(plan)
   expect advice.steps == study.plain_steps(plan, Int.max_value()) and not advice.has_slipped
   expect study.shortcuts_lose_nothing(plan)
 }
 
 test "its first step is the same for many visitors too" (seed: Int) {
-  (study, plan) = any_study(seed, most_visitors: 320)
+  (study, plan) = study_with_limits(seed, most_visitors: 320)
   expected = study.plain_steps(plan, 1)
   expect study.advise(plan).steps.first_items(1) == expected
 
@@ -322,24 +313,21 @@ fn Advice.is_harmless(self, trial: Trial) -> Bool {
 }
 
 // Each page gets several steps, and the allowance ranges from none of their gain to all of it.
-fn any_trimmed_study(seed: Int) -> (Study, Plan) {
+fn study_to_trim(seed: Int) -> (Study, Plan) {
   var rng = random.new(seed)
-  (size, count) = (rng.between(4, 9), rng.between(1, 32))
-  page = samples.any_kind_of_page(edit rng, size).0
-  plan = samples.any_plan(edit rng, size, 0.4)
-  study = Study {
-    page: samples.maybe_restricted(edit rng, page),
-    visitors: samples.any_visitors(edit rng, count),
-    min_gain: 1,
-    max_early: any_limit(edit rng, plan),
-    trim: samples.any_magnitude(edit rng, 64) - 1,
-  }
-
-  (study, plan)
+  (study, today) = samples.any_study(
+    edit rng,
+    files: (4, 9),
+    visitors: (1, 32),
+    early_share: 0.4,
+    may_restrict: true,
+  )
+  max_early = samples.any_max_early(edit rng, today)
+  (Study { ..study, max_early, trim: samples.any_magnitude(edit rng, 64) - 1 }, today)
 }
 
 test "trimming leaves out the same files as the plain version, and keeps the steps" (seed: Int) {
-  (study, today) = any_trimmed_study(seed)
+  (study, today) = study_to_trim(seed)
   (advice, untrimmed) = (study.advise(today), Study { ..study, trim: none }.advise(today))
   expect advice.steps == untrimmed.steps and untrimmed.shorter is none
 
@@ -389,7 +377,7 @@ test "a file is left out at a loss of just the allowance, whatever the least gai
 }
 
 test "by the plain version, a shorter list hurts no slow visitor and keeps the limits" (seed: Int) {
-  (study, today) = any_trimmed_study(seed)
+  (study, today) = study_to_trim(seed)
   advice = study.advise(today)
   plan = advice.to_ship().plan
   expect study.plain_may_ship(today, plan)
