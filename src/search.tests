@@ -2,9 +2,9 @@ import random
 import ./change { Hint }
 import ./page { File, Freedom, Priority, early_count }
 import ./plain
+import ./reference_search
 import ./samples { page_of, steady }
 import ./units { Amount }
-import ./lanes
 
 const index = "index,document,1000,5,,yes,,"
 
@@ -152,7 +152,7 @@ test "by the plain version, each change helps the slowest tenth and hurts nobody
 
 test "the search finds the same steps as trying each change on every visitor" (seed: Int) {
   (study, plan) = study_with_limits(seed)
-  expect study.advise(plan).steps == study.plain_steps(plan, Int.max_value())
+  expect study.advise(plan).steps == reference_search.steps(study, plan)
   expect study.shortcuts_lose_nothing(plan)
 }
 
@@ -168,13 +168,13 @@ test "it finds the same swaps too" (seed: Int) {
   )
   study = Study { ..drawn, max_early: early_count(plan) }
   advice = study.advise(plan)
-  expect advice.steps == study.plain_steps(plan, Int.max_value()) and not advice.has_slipped
+  expect advice.steps == reference_search.steps(study, plan) and not advice.has_slipped
   expect study.shortcuts_lose_nothing(plan)
 }
 
 test "its first step is the same for many visitors too" (seed: Int) {
   (study, plan) = study_with_limits(seed, most_visitors: 320)
-  expected = study.plain_steps(plan, 1)
+  expected = reference_search.steps(study, plan, most_steps: 1)
   expect study.advise(plan).steps.first_items(1) == expected
 
   // `advise` would make up for some slips, so the shortcuts are also asked directly.
@@ -200,7 +200,7 @@ test "if the shortcuts name a change that isn't allowed, the best one is taken i
   loader = Loader(study.page, study.visitors)
   var advice = Advice(loader, plan, study.min_gain, study.max_early)
   step = advice.checked_step(loader, advice.step(loader, each(harmful, useless)))
-  expect step == study.plain_steps(plan, 1).first()
+  expect step == reference_search.steps(study, plan, most_steps: 1).first()
   expect (step is none) == (study.min_gain == 1000)
   expect advice.has_slipped
 }
@@ -215,101 +215,6 @@ test "a step that gains is turned down if it breaks the limits" {
   step = advice.step(loader, Change { files: [1], hint: Hint { is_early: true } })
   expect advice.gain(step) == 15
   expect advice.checked_step(loader, step) is none
-}
-
-// The search without its shortcuts. Unlike full_search.stet, it shares neither the search's loader
-// nor its rule for a step, nor how it applies the limits.
-fn Study.plain_steps(self, plan: Plan, most_steps: Int) -> List<Step> {
-  today = Trial { plan, times: lanes.usable_times(@page, plan, @visitors) }
-  var advice = Advice { min_gain: @min_gain, limits: Limits(@page, @max_early), today, steps: [] }
-  while advice.steps.size < most_steps and @plain_next(advice) is some(step) {
-    advice.steps.push(step)
-  }
-
-  advice.steps
-}
-
-fn Study.plain_next(self, advice: Advice) -> Step? {
-  plan = advice.outcome().plan
-  least_gain = @min_gain * @visitors.size.ceil_div(10)
-  single = @plain_best(advice, change.of_one_file(plan), least_gain)
-  group_gain = single.map(step => 4 * advice.plain_gain(step)) else least_gain
-  var group = @plain_best(advice, change.of_groups(@page, plan), group_gain) else {
-    return single else @plain_best(advice, @plain_swaps(plan), least_gain)
-  }
-
-  for left_out in copy group.change.files {
-    files = group.change.files.filter(id => id != left_out)
-    smaller = @plain_step(advice, Change { ..group.change, files })
-    if advice.plain_gain(smaller) >= advice.plain_gain(group)
-        and advice.is_harmless(smaller.trial) {
-      group = smaller
-    }
-  }
-
-  group
-}
-
-// Of changes that gain the same, the one that does most for those who are slow now wins.
-fn Study.plain_best(self, advice: Advice, changes: [Change], least_gain: Int) -> Step? {
-  slow_visits = slowest.tenth_visits(advice.outcome().times)
-  steps = changes
-    .filter_map(change => @within_limits(advice.outcome().plan, change))
-    .map(change => @plain_step(advice, change))
-  allowed =
-    steps.filter(step => advice.plain_gain(step) >= least_gain and advice.is_harmless(step.trial))
-  allowed.min_by(
-    step => (-advice.plain_gain(step), slow_visits.sum(visit => step.trial.times[visit]))
-  )
-}
-
-fn Study.plain_swaps(self, plan: Plan) -> List<Change> {
-  var swaps = List<Change>()
-  if @max_early != early_count(plan) { return swaps }
-  for stopped in 1..plan.size {
-    if not plan[stopped].is_early or @page.files[stopped].may_change is :priority | :nothing {
-      continue
-    }
-
-    for id in 1..plan.size {
-      if plan[id].is_early { continue }
-      swaps.push(Change { files: [id], hint: Hint { is_early: true }, in_place_of: stopped })
-      for priority in Priority.all.filter(other => other != plan[id].priority) {
-        hint = Hint { is_early: true, priority }
-        swaps.push(Change { files: [id], hint, in_place_of: stopped })
-      }
-    }
-  }
-
-  swaps
-}
-
-fn Study.within_limits(self, plan: Plan, change: Change) -> Change? {
-  files = change.files.filter(id => match @page.files[id].may_change {
-    :both => true
-    :priority => change.hint.is_early is none
-    :early => change.hint.priority is none
-    :nothing => false
-  })
-
-  narrowed = Change { ..change, files }
-  after = narrowed.applied_to(copy plan)
-  makes_any_early = files.any(id => after[id].is_early and not plan[id].is_early)
-  if makes_any_early and @max_early is some(most) and early_count(after) > most { return none }
-  if files.is_empty() { none } else { narrowed }
-}
-
-fn Study.plain_step(self, advice: Advice, change: Change) -> Step {
-  plan = change.applied_to(advice.outcome().plan)
-  Step { change, trial: Trial { times: lanes.usable_times(@page, plan, @visitors), plan } }
-}
-
-fn Advice.plain_gain(self, step: Step) -> Int {
-  slowest.total_time(@outcome().times) - slowest.total_time(step.trial.times)
-}
-
-fn Advice.is_harmless(self, trial: Trial) -> Bool {
-  is_spared(@today.times, trial.times) and slowest.keeps_ranks(@outcome().times, trial.times)
 }
 
 // Each page gets several steps, and the allowance ranges from none of their gain to all of it.
