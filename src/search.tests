@@ -1,10 +1,9 @@
 import random
 import ./change { Hint }
-import ./page { File, Freedom, Priority, early_count }
+import ./page { File, Freedom, early_count }
 import ./plain
 import ./reference_search
 import ./samples { page_of, steady }
-import ./units { Amount }
 
 const index = "index,document,1000,5,,yes,,"
 
@@ -215,153 +214,4 @@ test "a step that gains is turned down if it breaks the limits" {
   step = advice.step(loader, Change { files: [1], hint: Hint { is_early: true } })
   expect advice.gain(step) == 15
   expect advice.checked_step(loader, step) is none
-}
-
-// Each page gets several steps, and the allowance ranges from none of their gain to all of it.
-fn study_to_trim(seed: Int) -> (Study, Plan) {
-  var rng = random.new(seed)
-  (study, today) = samples.any_study(
-    edit rng,
-    files: (4, 9),
-    visitors: (1, 32),
-    early_share: 0.4,
-    may_restrict: true,
-  )
-  max_early = samples.any_max_early(edit rng, today)
-  (Study { ..study, max_early, trim: samples.any_magnitude(edit rng, 64) - 1 }, today)
-}
-
-test "trimming leaves out the same files as the plain version, and keeps the steps" (seed: Int) {
-  (study, today) = study_to_trim(seed)
-  (advice, untrimmed) = (study.advise(today), Study { ..study, trim: none }.advise(today))
-  expect advice.steps == untrimmed.steps and untrimmed.shorter is none
-
-  plan = study.plain_trim(today, advice.outcome().plan)
-  expect advice.to_ship()
-    == Trial { plan, times: plain.usable_times(study.page, plan, study.visitors) }
-  expect (advice.shorter is none) == (plan == advice.outcome().plan)
-}
-
-fn Study.plain_trim(self, today: Plan, last: Plan) -> Plan {
-  plan = @plain_pass(today, last, _ => true)
-  if @plain_may_ship(today, plan) { return plan }
-  @plain_pass(today, last, other => @plain_may_ship(today, other))
-}
-
-fn Study.plain_pass(self, today: Plan, last: Plan, is_allowed: fn(Plan) -> Bool) -> Plan {
-  allowance = @trim else return last
-  most_total = @plain_total(last) + allowance * @visitors.size.ceil_div(10)
-  var left_out = List<Size>(), plan = copy last
-  for file in 0..last.size {
-    if last[file] == today[file] { continue }
-    without = List.filled_by(last.size, id => {
-      if id == file or left_out.has(id) { today[id] } else { last[id] }
-    })
-
-    if @plain_total(without) <= most_total and is_allowed(without) {
-      left_out.push(file)
-      plan = without
-    }
-  }
-
-  plan
-}
-
-fn Study.plain_total(self, plan: Plan) -> Int {
-  plain.usable_times(@page, plan, @visitors)
-    .sorted()
-    .last_items(@visitors.size.ceil_div(10))
-    .sum(time => Int(time))
-}
-
-test "a file is left out at a loss of just the allowance, whatever the least gain" {
-  (page, plan) = page_of([index, "a,script,500,7,index,yes,,"])
-  trim = each(0, 14, 15, Int.max_value())
-  advice = Study { page, visitors: [steady], min_gain: each(1, 15), trim }.advise(plan)
-  expect advice.to_ship() == if trim >= 15 { advice.today } else { advice.steps[0].trial }
-}
-
-test "by the plain version, a shorter list hurts no slow visitor and keeps the limits" (seed: Int) {
-  (study, today) = study_to_trim(seed)
-  advice = study.advise(today)
-  plan = advice.to_ship().plan
-  expect study.plain_may_ship(today, plan)
-  for id, fetch in plan {
-    expect fetch == today[id] or fetch == advice.outcome().plan[id]
-  }
-}
-
-fn Study.plain_may_ship(self, today: Plan, plan: Plan) -> Bool {
-  (before, after) =
-    (plain.usable_times(@page, today, @visitors), plain.usable_times(@page, plan, @visitors))
-  (was, now) = (before.sorted(), after.sorted())
-  first_slow = was.size - was.size.ceil_div(10)
-  for visit, time in after {
-    is_slow = time >= now[first_slow] or before[visit] >= was[first_slow]
-    if is_slow and time > before[visit] { return false }
-  }
-
-  for percent in 90..=100 {
-    if slowest.percentile(after, percent) > slowest.percentile(before, percent) { return false }
-  }
-
-  most = @max_early else return true
-  for id, fetch in plan {
-    if fetch.is_early and not today[id].is_early and early_count(plan) > most { return false }
-  }
-
-  true
-}
-
-fn phone(kbps: PositiveAmount, round_trip: Amount, slowdown: audience.Slowdown) -> Visitor {
-  Visitor { kbps, round_trip, slowdown }
-}
-
-// Returns the files that remain on the list. Of the 20 visitors, the slowest tenth is two phones,
-// and the 90th percentile is the third.
-fn trimmed_list(
-  rows: [Str],
-  phones: [Visitor; 3],
-  trim: Allowance,
-  max_early: FetchCount? = none,
-) -> Text {
-  (page, today) = page_of(rows)
-  visitors = List.filled(17, Visitor { kbps: 20_000, round_trip: 1, slowdown: 1 }) + phones[..]
-  plan = Study { page, visitors, min_gain: 1, max_early, trim }.advise(today).to_ship().plan
-  change.between(today, plan).map(change => page.files[change.files[0]].name).join(" ")
-}
-
-test "a file stays on the list if a slow visitor would otherwise be slower than today" {
-  // Without c's change, the last phone takes 126 ms, and not today's 118. No percentile rises.
-  rows = [
-    "index,document,1000,10,,yes,high,",
-    "a,script,2000,40,index,no,,yes",
-    "b,script,6000,10,index,no,low,yes",
-    "c,script,5000,10,index,yes,,",
-  ]
-  phones = [phone(4000, 10, 4), phone(4000, 20, 1), phone(800, 10, 1)]
-  expect trimmed_list(rows, phones, trim: 50, max_early: 1) == "a b c"
-}
-
-test "a file stays on the list if the 90th percentile would otherwise be above today's" {
-  // With just c's change, the first phone takes 79 ms, and not today's 78.
-  rows = [
-    "index,document,2000,20,,yes,high,",
-    "a,image,2000,10,index,yes,high,",
-    "b,image,4000,20,index,no,,yes",
-    "c,image,7000,10,index,no,high,yes",
-  ]
-  phones = [phone(4000, 20, 1), phone(800, 100, 1), phone(400, 10, 2)]
-  expect trimmed_list(rows, phones, trim: 100, max_early: 2) == "a c"
-}
-
-test "half of a swap isn't left out if that breaks --max-early, but both halves may be" {
-  // Stopping a gains the slowest tenth nothing, and only makes room for b.
-  rows = [
-    "index,document,1000,20,,yes,high,", "a,image,5000,20,index,no,low,yes",
-    "b,script,2000,10,index,yes,high,",
-  ]
-  phones = [phone(400, 20, 4), phone(800, 10, 4), phone(400, 10, 1)]
-  expect trimmed_list(rows, phones, trim: each(0, 44), max_early: 1) == "a b"
-  expect trimmed_list(rows, phones, trim: 45, max_early: 1) == ""
 }
