@@ -26,8 +26,8 @@ expect_like_cost 'one beacon'
 for seed_and_nth in 1/10 4/2; do
   nth=${seed_and_nth#*/}
   make_marketplace "${seed_and_nth%/*}" 300 5000000 20
-  awk -F, -v OFS=, -v nth="$nth" 'NR > 2 && NR % nth == 0 { $3 = 0 } NR % 25 == 0 { $8 = "yes" } { print }' \
-    page.csv > emptied.csv
+  awk -F, -v OFS=, -v nth="$nth" 'NR > 2 && NR % nth == 0 { $3 = 0 } { print }' page.csv > emptied.csv
   mv emptied.csv page.csv
+  make_early 25
   expect_like_cost "one file in $nth"
 done

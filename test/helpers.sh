@@ -1,4 +1,15 @@
-# Shared by the scripts that run generated pages through $PROGRAM.
+# Shared by the scripts that run $PROGRAM. They make page.csv and mix.csv in the working folder.
+
+# make_mix ROWS...
+make_mix() {
+  printf '%s\n' name,share,min_kbps,max_kbps,min_rtt_ms,max_rtt_ms,min_slowdown,max_slowdown "$@" \
+    > mix.csv
+}
+
+# The slowest tenth is slow for three different reasons, so a change often helps only part of it.
+make_varied_mix() {
+  make_mix narrow,1,3000,9000,2,10,0.5,1 far,1,30000,90000,40,160,0.5,1 weak,1,30000,90000,2,10,3,9
+}
 
 # make_page SEED FILES MOST_BYTES MOST_COST
 make_page() {
@@ -45,6 +56,13 @@ make_marketplace() {
     }' > page.csv
 }
 
+# make_early N
+# Makes the file on every Nth line an early fetch.
+make_early() {
+  awk -F, -v OFS=, -v nth="$1" 'NR % nth == 0 { $8 = "yes" } { print }' page.csv > early.csv
+  mv early.csv page.csv
+}
+
 # Limits what may change about three of every eight files.
 restrict_page() {
   awk 'BEGIN { split("priority early nothing", words, " ") }
@@ -52,9 +70,19 @@ restrict_page() {
   mv restricted.csv page.csv
 }
 
+# check OPTIONS...
+# The page has to pass --check. Its report is left in out.
 check() {
   "$PROGRAM" page.csv --check "$@" > out
   grep -q 'matches the plain version tick for tick' out
+}
+
+# check_saved OPTIONS...
+# Today's times for saved.csv have to be the changed ones of the report in out.
+check_saved() {
+  changed=$(awk '$1 == "changed" { $1 = ""; print }' out)
+  "$PROGRAM" saved.csv "$@" > again
+  test "$(awk '$1 == "today" { $1 = ""; print }' again)" = "$changed"
 }
 
 # check_trim MS OPTIONS...
@@ -66,9 +94,25 @@ check_trim() {
   last=$(tr -d , < out | awk '/^What to ship/ { print average } NF { average = $2 }')
   shorter=$(tr -d , < out | awk '$1 == "Left" { print $NF + 0 }')
   test "$shorter" -le $((last + allowance))
-  changed=$(awk '$1 == "changed" { $1 = ""; print }' out)
-  "$PROGRAM" saved.csv "$@" > again
-  test "$(awk '$1 == "today" { $1 = ""; print }' again)" = "$changed"
+  check_saved "$@"
 }
 
-header=name,share,min_kbps,max_kbps,min_rtt_ms,max_rtt_ms,min_slowdown,max_slowdown
+# check_lanes TINY_PAGES TINY_VISITORS LARGEST_VISITORS ORDINARY_VISITORS
+# Compares the lanes with the plain version, for files of three sizes.
+check_lanes() {
+  # Tiny files, whose events often fall on the same tick.
+  make_mix trickle,1,1,40,0,5,0.01,3 flood,1,40,9000,0,30,1,1
+  for seed in $(seq 1 "$1"); do
+    make_page "$seed" "$seed" 120 6
+    check --connections mix.csv --visitors "$2" --seed "$seed" --min-gain 1
+  done
+
+  # The largest files, on the fastest links.
+  make_mix backbone,1,5000000,1000000000,0,9,1,2
+  make_page 7 10 100000000 20
+  check --connections mix.csv --visitors "$3" --min-gain 1
+
+  # Ordinary files, on the built-in mix.
+  make_page 8 15 40000 30
+  check --visitors "$4"
+}

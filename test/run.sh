@@ -1,6 +1,7 @@
 #!/bin/sh
 # Tests the output and exit codes of the built program, $PROGRAM. It runs in an empty folder.
 set -eu
+. "$(dirname "$0")/helpers.sh"
 
 # Runs a command, saves what it prints in the files out and err, and checks its exit code.
 expect_exit() {
@@ -82,8 +83,7 @@ run_while() {
   "$PROGRAM" "$@" --connections pipe
 }
 
-printf '%s\n' name,share,min_kbps,max_kbps,min_rtt_ms,max_rtt_ms,min_slowdown,max_slowdown \
-  phone,1,400,900,200,200,4,4 > mix.csv
+make_mix phone,1,400,900,200,200,4,4
 "$PROGRAM" page.csv --connections mix.csv --save shipped.csv > report
 
 # A row that's added during the run isn't saved over.

@@ -4,9 +4,7 @@
 set -e
 . "$(dirname "$0")/helpers.sh"
 
-# The slowest tenth is slow for three different reasons, so a change often helps only part of it.
-printf '%s\n' $header narrow,1,3000,9000,2,10,0.5,1 far,1,30000,90000,40,160,0.5,1 \
-  weak,1,30000,90000,2,10,3,9 > mix.csv
+make_varied_mix
 
 for seed in 1 2 3 4; do
   # It fills several batches of lanes.
