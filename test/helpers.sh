@@ -11,6 +11,18 @@ make_varied_mix() {
   make_mix narrow,1,3000,9000,2,10,0.5,1 far,1,30000,90000,40,160,0.5,1 weak,1,30000,90000,2,10,3,9
 }
 
+# Five files, of which hero.jpg is discovered late.
+make_small_page() {
+  cat > page.csv <<END
+file,kind,bytes,cost_ms,revealed_by,needed
+index.html,document,9000,10,,yes
+site.css,style,4000,5,index.html,yes
+app.js,script,20000,30,index.html,yes
+ads.js,script,30000,40,index.html,no
+hero.jpg,image,12000,8,app.js,yes
+END
+}
+
 # make_page SEED FILES MOST_BYTES MOST_COST
 make_page() {
   awk -v state="$1" -v files="$2" -v bytes="$3" -v cost="$4" '
@@ -68,6 +80,22 @@ restrict_page() {
   awk 'BEGIN { split("priority early nothing", words, " ") }
     { print $0 "," (NR == 1 ? "may_change" : words[NR % 8]) }' page.csv > restricted.csv
   mv restricted.csv page.csv
+}
+
+# Runs a command, saves what it prints in the files out and err, and checks its exit code.
+expect_exit() {
+  expected_code=$1
+  shift
+  code=0
+  "$@" > out 2> err || code=$?
+  if [ "$code" != "$expected_code" ]; then
+    echo "$*: expected exit code $expected_code, but got $code: $(cat err)"
+    exit 1
+  fi
+}
+
+expect_text() {
+  grep -qF -- "$2" "$1" || { echo "expected '$2' in $1, but got: $(cat "$1")"; exit 1; }
 }
 
 # check OPTIONS...
