@@ -93,3 +93,13 @@ expect_text err measured.csv
 diff mix.csv measured.csv
 cat mix.csv | "$PROGRAM" page.csv --connections /dev/stdin --save /dev/stdout > out
 cat shipped.csv report | diff - out
+
+# A closed pipe ends the program quietly once the page is saved, but doesn't hide a failed save.
+rm -f pipe new.csv
+mkfifo pipe
+exec 4<> pipe 5> pipe 4<&-
+expect_exit 141 sh -c 'exec "$PROGRAM" page.csv --save new.csv >&5'
+diff saved.csv new.csv
+diff /dev/null err
+expect_exit 3 sh -c 'exec "$PROGRAM" page.csv --save missing/new.csv >&5'
+expect_text err 'missing/new.csv: no such file or folder, and the output is incomplete'
