@@ -20,7 +20,9 @@
 
 ## Other rules
 ### Input
-- A wrong word in a column of fixed words is refused even in the document's `may_change`.
+- A wrong word in a column of fixed words is refused with a list of the allowed ones, even in the document's `may_change`.
+- Only spaces and tabs pad a column's name, in the page or the mix. Anything else makes it unknown, and the message spells out what can't be seen, as in `"may_change\x0a"` or `"early\u{00a0}"`.
+- `--max-early` and `--trim` take any whole number from 0.
 - Each kind of connection gets its share of the visitors, rounded up or down. The seed decides which, with odds that match the fraction, and the visitors' values within its ranges. So a kind whose share is less than one visitor may get none.
 
 ### Loading a page
@@ -31,11 +33,22 @@
 
 ### Choosing a step
 - Of the allowed changes to one file, each step takes the one that lowers the slowest tenth's average most. A change to several files is taken instead if it gains four times as much, or if no single file gains enough.
-- A change to several files that names both an early fetch and a priority leaves out a file that may take only one of them, even if it already has the other. `--max-early` is applied to the files that remain.
+- A change to several files leaves out each file that may not take all that it names, even if the file already has the part that it may not change. `--max-early` is applied to the files that remain, and counts early fetches that may not change.
+- Swaps are tried only when no other step is left and there are exactly `--max-early` early fetches. One file stops being early and keeps its priority, and another becomes early, at any priority that it may take. The allowed swap that gains most is taken as one step, and the search goes on.
 - Of changes that gain the same, the one that does most for those who are slow now wins, and then the one to the earlier row. For swaps that's the stopped file's row, and then the other's. After that, keeping a priority beats changing it, and a lower one beats a higher.
 
-### The report and the saved page
+### `--trim`
+- It goes through the list in the page's order, and judges each file by the average alone, with the earlier ones that were left out already gone. A file goes whole or not at all, and `--min-gain` doesn't apply.
+- If the list from that pass breaks rule 5 or 7, the pass is made again from the whole list, and a file then also stays if the list without it would break one. The report doesn't say why a file stayed.
+- The chains "after the changes" are the shorter list's too, even if it's empty. If there are no steps, or nothing is left out, the report is as it would be without the option.
+
+### The report
+- "What to ship" is only printed if there are steps.
 - A percentile is the least time that at least that share of visits are within. Averages are rounded down.
 - Slow visits have the same chain if it goes through the same files. The two commonest chains are shown, each by its middle visit.
-- The report doesn't say why a file stayed on the list despite `--trim`.
-- The page is saved before the report is printed, so it's saved even if the report is lost. Its lines end in LF, and a name is quoted only where CSV needs that.
+
+### Saving
+- The page is saved before the report is printed, so it's saved even if the report is lost, and `--save /dev/stdout` prints it first. With no steps, it's saved as it is today.
+- Its rows keep their order, with every column, defaults spelled out, no padding, and `needed` as it was typed. Lines end in LF, and a name is quoted only where CSV needs that.
+- A failed save names its path. If the page there is gone or doesn't hold just what was read, it says that it changed during the run. A page that was only touched is saved.
+- Saving to the mix is bad input, and is refused before the search. If the mix only comes to be at the path during the search, the save fails.
