@@ -1,8 +1,8 @@
 // Finds the best next step quickly, by skipping the changes and visits that can't affect the
 // choice.
 //
-// None of this has to be trusted. Its claims only say that a step's plan and times are those of its
-// own change, and `Advice.checked_step` decides whether that step may be taken.
+// A bug here can cost a better step, but can't break the rule for one. The claims only say that a
+// step's plan and times are those of its own change, and `Advice.checked_step` does the rest.
 part of search
 
 // How many changes are judged before the others.
